@@ -1,0 +1,67 @@
+// The changes that one shelter holds. They only ever accumulate, in any order, and everything that
+// a shelter shows is worked out from them alone. That's why shelters come to agree.
+import ./changes { Action, Change, Id }
+
+pub type Replica {
+  pub readonly changes: Map<Id, Action> = Map(),
+  // For each registration or claim, the changes that are about it. It needn't have arrived itself.
+  by_subject: Map<Id, List<Id>> = Map(),
+}
+  claim every id, action in @changes {
+    every subject: Id {
+      if is_about(action, subject) { @by_subject.get(subject) is some(ids) and ids.has(id) }
+    }
+  }
+
+spec fn is_about(action: Action, subject: Id) -> Bool {
+  match action {
+    :register(_) => false
+    :same_person(first, second, _) => subject == first or subject == second
+    :retract(claim_id) => subject == claim_id
+  }
+}
+
+pub spec fn was_retracted(changes: Map<Id, Action>, claim_id: Id) -> Bool {
+  any _, action in changes { action is :retract(target) and target == claim_id }
+}
+
+pub fn Replica.new() -> Replica {
+  claim result.changes.is_empty()
+
+  Replica {}
+}
+
+// Adds a change, unless it's a repeat.
+pub fn Replica.add(edit self, change: Change) {
+  claim @changes.get(change.id) == ((old @changes).get(change.id) else change.action)
+  claim every other: Id {
+    other == change.id or @changes.get(other) == (old @changes).get(other)
+  }
+
+  // A retracted claim never comes back, whatever arrives.
+  claim every id: Id {
+    if was_retracted(old @changes, id) { was_retracted(@changes, id) }
+  }
+
+  // A claim is only retracted by a change that names it, so any other about the same pair survives.
+  claim every id: Id {
+    if was_retracted(@changes, id) {
+      was_retracted(old @changes, id) or change.action == :retract(id)
+    }
+  }
+
+  if @changes.has(change.id) { return }
+  for subject in change.action.subjects() { @by_subject.get_or_insert(subject, []).push(change.id) }
+  @changes[change.id] = change.action
+}
+
+// The ids of the changes that are about this registration or claim, in the order that they arrived.
+pub fn Replica.changes_about(self, subject: Id) -> [Id] {
+  if @by_subject.get(subject) is some(ids) { ids } else { [] }
+}
+
+pub fn Replica.is_retracted(self, claim_id: Id) -> Bool {
+  claim result == was_retracted(@changes, claim_id)
+
+  @changes_about(claim_id).any(id => @changes[id] is :retract(target) and target == claim_id)
+}

@@ -1,0 +1,23 @@
+// Short ways to write changes in tests.
+import ./changes { Change, Id }
+import ./replica { Replica }
+
+pub fn id(text: Str) -> Id { Id.parse(text) else panic("a test has a bad id") }
+
+pub fn registration(own_id: Str, name: Str) -> Change {
+  Change { id: id(own_id), action: :register([(:name, name)]) }
+}
+
+pub fn same_person(own_id: Str, first: Str, second: Str) -> Change {
+  Change { id: id(own_id), action: :same_person(id(first), id(second), "") }
+}
+
+pub fn retraction(own_id: Str, claim_id: Str) -> Change {
+  Change { id: id(own_id), action: :retract(id(claim_id)) }
+}
+
+pub fn replica_of(changes: [Change]) -> Replica {
+  var replica = Replica.new()
+  for change in changes { replica.add(change) }
+  replica
+}
