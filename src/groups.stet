@@ -1,0 +1,137 @@
+// Works out which registrations are one person. Groups are never stored or sent, only the claims
+// are, so a retraction has no merge to undo.
+import ./changes { Action, Id }
+import ./replica { Replica, was_retracted }
+
+part proofs/groups
+
+// The registrations of one person, in order of their ids.
+pub type Group { pub readonly members: List<Id> }
+  claim @members.size > 0
+
+// A group goes by its first member, so every shelter picks the same name.
+pub fn Group.name(self) -> Id { @members[0] }
+
+// Some claim that hasn't been retracted says that these two are the same person.
+spec fn are_joined(changes: Map<Id, Action>, a: Id, b: Id) -> Bool {
+  any id, action in changes {
+    action is :same_person(first, second, _)
+      and ((first == a and second == b) or (first == b and second == a))
+      and not was_retracted(changes, id)
+  }
+}
+
+spec data Chain { records: List<Id> }
+
+spec fn is_chain(changes: Map<Id, Action>, chain: Chain, from: Id, to: Id) -> Bool {
+  records = chain.records
+  records.size > 0
+    and records[0] == from
+    and records[records.size - 1] == to
+    and every i in 1..records.size { are_joined(changes, records[i - 1], records[i]) }
+}
+
+spec fn are_linked(changes: Map<Id, Action>, from: Id, to: Id) -> Bool {
+  any chain: Chain { is_chain(changes, chain, from, to) }
+}
+
+// The registrations that a standing claim joins directly to this one.
+fn neighbors(replica: Replica, record: Id) -> List<Id> {
+  claim every other in result { are_joined(replica.changes, record, other) }
+  claim every other: Id {
+    if are_joined(replica.changes, record, other) { result.has(other) }
+  }
+
+  replica.changes_about(record).filter_map(id => {
+    :same_person(first, second, _) = replica.changes[id] else return none
+    if replica.is_retracted(id) { return none }
+    if first == record { second } else if second == record { first } else { none }
+  })
+}
+
+fn linked_to(replica: Replica, start: Id) -> Set<Id> {
+  claim every other: Id {
+    result.has(other) == are_linked(replica.changes, start, other)
+  }
+
+  var found = Set<Id>(), pending: List<Id> = [start]
+  found.add(start)
+  proof linked_to_itself(replica.changes, start)
+  while pending.pop() is some(record) {
+    invariant found.has(start)
+    invariant every each in pending { found.has(each) }
+    invariant every each in found { are_linked(replica.changes, start, each) }
+    invariant every each in found {
+      pending.has(each) or has_neighbors(replica.changes, found, each)
+    }
+
+    next = neighbors(replica, record)
+    for at, other in next {
+      invariant found.has(start) and found.has(record)
+      invariant every each in pending { found.has(each) }
+      invariant every each in found { are_linked(replica.changes, start, each) }
+      invariant every each in found {
+        each == record or pending.has(each) or has_neighbors(replica.changes, found, each)
+      }
+
+      invariant every i in 0..at { found.has(next[i]) }
+
+      proof chain_grows(replica.changes, start, record, other)
+      if found.add(other) { pending.push(other) }
+    }
+  }
+
+  proof no_chain_leaves(replica.changes, found, start)
+  found
+}
+
+pub fn group_of(replica: Replica, record: Id) -> Group {
+  // A group has exactly the registrations that a chain of standing claims links to this one.
+  claim every other: Id {
+    result.members.has(other) == are_linked(replica.changes, record, other)
+  }
+
+  // It lists each of them once, in order.
+  claim every i in 1..result.members.size { result.members[i - 1] < result.members[i] }
+
+  proof linked_to_itself(replica.changes, record)
+  Group { members: linked_to(replica, record).keys().sorted() }
+}
+
+// Shelters that hold the same changes give a registration the same group, whatever their history.
+pub proof fn same_changes_give_same_group(one: Replica, another: Replica, record: Id) {
+  require one.changes == another.changes  // This ignores the order that they arrived in.
+
+  claim if group_of(one, record) returns here {
+    if group_of(another, record) returns there { here.members == there.members }
+  }
+
+  same_links(one.changes, another.changes, record)
+  same_links(another.changes, one.changes, record)
+  if group_of(one, record) returns here and group_of(another, record) returns there {
+    same_members_sorted(here.members, there.members, (a, b) => a < b)
+  }
+}
+
+// The groups that these registrations are in, each once, in order of their names.
+pub fn groups_of(replica: Replica, records: [Id]) -> List<Group> {
+  var groups = List<Group>(), placed = Set<Id>()
+  for record in records {
+    if placed.has(record) { continue }
+    group = group_of(replica, record)
+    placed.extend(group.members)
+    groups.push(group)
+  }
+
+  groups.sort_with((a, b) => a.members[0] < b.members[0])
+  groups
+}
+
+// The groups of all the registrations that have arrived.
+pub fn all_groups(replica: Replica) -> List<Group> {
+  groups_of(replica, replica.changes.filter_map((id, action) => if action is :register(_) {
+    id
+  } else {
+    none
+  }))
+}
