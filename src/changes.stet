@@ -21,6 +21,15 @@ pub type Action =
   | register(details: List<(Field, Text)>)
   | same_person(first: Id, second: Id, reason: Text)
   | retract(claim_id: Id)
+  | correct(Correction)
+
+// A new value for one detail of a registration. An empty value clears the detail.
+pub data Correction {
+  record: Id,
+  field: Field,
+  value: Text,
+  replaces: List<Id>,  // The corrections whose values its author was looking at.
+}
 
 pub data Change { id: Id, action: Action }
 
@@ -43,6 +52,7 @@ pub fn Action.subjects(self) -> List<Id> {
     :register(_) => []
     :same_person(first, second, _) => [first, second]
     :retract(claim_id) => [claim_id]
+    :correct(correction) => [correction.record]
   }
 }
 

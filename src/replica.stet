@@ -18,6 +18,7 @@ spec fn is_about(action: Action, subject: Id) -> Bool {
     :register(_) => false
     :same_person(first, second, _) => subject == first or subject == second
     :retract(claim_id) => subject == claim_id
+    :correct(correction) => subject == correction.record
   }
 }
 

@@ -1,5 +1,5 @@
 // Short ways to write changes in tests.
-import ./changes { Change, Id }
+import ./changes { Change, Correction, Field, Id }
 import ./replica { Replica }
 
 pub fn id(text: Str) -> Id { Id.parse(text) else panic("a test has a bad id") }
@@ -14,6 +14,11 @@ pub fn same_person(own_id: Str, first: Str, second: Str) -> Change {
 
 pub fn retraction(own_id: Str, claim_id: Str) -> Change {
   Change { id: id(own_id), action: :retract(id(claim_id)) }
+}
+
+pub fn correction(own_id: Str, record: Str, field: Field, value: Str, replaces: [Str]) -> Change {
+  action = Correction { record: id(record), field, value, replaces: replaces.map(text => id(text)) }
+  Change { id: id(own_id), action: :correct(action) }
 }
 
 pub fn replica_of(changes: [Change]) -> Replica {

@@ -1,0 +1,51 @@
+import random
+import ./changes { Change }
+import ./samples { correction, id, registration, replica_of }
+
+fn names(corrections: [Change]) -> List<Text> {
+  values(replica_of([registration("a-1", "Ana")] + corrections), id("a-1"), :name)
+}
+
+test "a correction replaces the value that its author saw, and no other detail" {
+  expect names([]) == ["Ana"]
+  expect names([correction("b-1", "a-1", :phone, "555", [])]) == ["Ana"]
+  expect names([correction("b-1", "a-1", :name, "Anna", [])]) == ["Anna"]
+  expect names([
+    correction("b-1", "a-1", :name, "Anna", []),
+    correction("a-2", "a-1", :name, "Hanna", ["b-1"]),
+  ]) == ["Hanna"]
+}
+
+test "corrections made at once are all kept, in any order, until one replaces them" (seed: u32) {
+  var corrections: List<Change> = [
+    correction("b-1", "a-1", :name, "Anna", []),
+    correction("b-2", "a-1", :name, "Annah", ["b-1"]),
+    correction("c-1", "a-1", :name, "Hanna", []),
+  ]
+  var rng = random.new(seed)
+  rng.shuffle(edit corrections)
+  expect names(corrections) == ["Annah", "Hanna"]
+
+  corrections.push(correction("a-2", "a-1", :name, "Anna", ["b-2", "c-1"]))
+  rng.shuffle(edit corrections)
+  expect names(corrections) == ["Anna"]
+}
+
+test "the same correction from two shelters is no conflict" {
+  expect names([
+    correction("b-1", "a-1", :name, "Anna", []),
+    correction("c-1", "a-1", :name, "Anna", []),
+  ]) == ["Anna"]
+}
+
+test "a search ignores case, accents and word order, and finds earlier names" {
+  replica = replica_of([
+    registration("b-1", "José García"),
+    registration("a-1", "Jose Garsia"),
+    correction("a-2", "a-1", :name, "Jose Garcia", []),
+    correction("a-3", "a-1", :note, "Ana's son", []),
+  ])
+  expect search(replica, "GARCIA jose") == [id("a-1"), id("b-1")]
+  expect search(replica, "garsia") == [id("a-1")]
+  expect search(replica, "ana").is_empty()
+}
