@@ -10,6 +10,7 @@ pub type Serial = Int where it >= 1
 pub data Id { shelter: ShelterName, serial: Serial }
 
 Id is Ordered
+pub Id is Bytes
 
 pub Id is Shown {
   fn text(self) -> Text { "{@shelter}-{@serial}" }
