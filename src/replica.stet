@@ -66,3 +66,7 @@ pub fn Replica.is_retracted(self, claim_id: Id) -> Bool {
 
   @changes_about(claim_id).any(id => @changes[id] is :retract(target) and target == claim_id)
 }
+
+pub fn Replica.has_registration(self, record: Id) -> Bool {
+  @changes.get(record) is some(:register(_))
+}
