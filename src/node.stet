@@ -1,10 +1,22 @@
-// The rules that each shelter's node follows to accept changes from its staff. It reaches the world
-// only through Storage, so it runs the same on a simulated disk as it would on a real one.
+// The rules that each shelter's node follows. It reaches the world only through Storage and Radio.
+//
+// A node announces each change of its own, once. Now and then it also sends a peer its summary, and
+// the peer answers with changes that it lacks, whoever made them. No message is acknowledged, and
+// nothing is remembered about peers, so a message can safely be lost, late or repeated.
 import ./changes { Action, Change, Correction, Field, Id, ShelterName }
 import ./details
 import ./journal
 import ./replica { Replica }
 import ./summary { Summary }
+
+pub const ticks_between_summaries = 5
+const changes_per_message = 500
+
+pub type Message = summary(Summary) | changes(List<Change>)
+
+pub port Radio {
+  send(to: Str, message: Message)
+}
 
 // What staff can ask for.
 pub type Request =
@@ -22,11 +34,16 @@ pub type Refusal =
   | already_retracted(Id)
 
 // All of this is lost in a crash. After a PowerCut, drop it and start another.
-pub type Node { pub readonly name: ShelterName, pub readonly replica: Replica, summary: Summary }
+pub type Node {
+  pub readonly name: ShelterName,
+  peers: List<ShelterName>,
+  pub readonly replica: Replica,
+  summary: Summary,
+}
 
 // Starts from whatever the disk holds. The next serial comes from there too, so none is used twice.
-pub fn Node.start(name: ShelterName) -> Node {
-  var node = Node { name, replica: Replica.new(), summary: Summary.new() }
+pub fn Node.start(name: ShelterName, peers: [ShelterName]) -> Node {
+  var node = Node { name, peers, replica: Replica.new(), summary: Summary.new() }
   for change in journal.recover() { node.remember(change) }
   node
 }
@@ -38,10 +55,36 @@ pub fn Node.submit(edit self, request: Request) -> Id {
     any journal.save(saved) returned _ { saved.any(change => change.id == result) }
   }
 
-  action = @action_for(request)
+  // The same goes for peers. Otherwise a crash could free an id that one of them already holds.
+  claim before Radio.send(_, message) {
+    any journal.save(saved) returned _ { message is :changes(sent) and sent == saved }
+  }
+
   id = Id { shelter: @name, serial: @summary.last_serial(@name) + 1 }
-  @keep([Change { id, action }])
+  change = Change { id, action: @action_for(request) }
+  @keep([change])
+  for peer in @peers { Radio.send(peer, :changes([change])) }
   id
+}
+
+// Asks the peers for news in turn. The clock picks the peer, so restarts can't starve the last one.
+pub fn Node.tick(self, now: Size) {
+  if @peers.is_empty() or now % ticks_between_summaries != 0 { return }
+  Radio.send(@peers[now / ticks_between_summaries % @peers.size], :summary(@summary))
+}
+
+pub fn Node.receive(edit self, from: Str, message: Message) {
+  match message {
+    :summary(theirs) => {
+      missing = @summary.missing_from(theirs, changes_per_message)
+      if missing.is_empty() { return }
+      Radio.send(from, :changes(missing.map(id => Change { id, action: @replica.changes[id] })))
+    }
+    :changes(changes) => {
+      news = changes.filter(change => not @replica.changes.has(change.id))
+      if not news.is_empty() { @keep(news) }
+    }
+  }
 }
 
 fn Node.keep(edit self, changes: [Change]) {

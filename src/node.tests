@@ -1,8 +1,14 @@
 import ./disk { SimulatedDisk }
 import ./journal { PowerCut, Storage }
-import ./samples { id }
+import ./samples { id, registration }
 
-with Storage = SimulatedDisk.new()
+type FakeRadio { sent: List<(Text, Message)> = [] }
+
+FakeRadio is Radio {
+  fn send(edit self, to: Str, message: Message) { @sent.push((to, message)) }
+}
+
+with Storage = SimulatedDisk.new(), Radio = FakeRadio {}
 
 fn register(name: Str) -> Request { :register([(:name, name)]) }
 
@@ -10,7 +16,7 @@ fn same_person(first: Str, second: Str) -> Request { :same_person(id(first), id(
 
 // Holds the registrations north-1 and north-2, and the claim north-3 that joins them.
 fn north_with_a_claim() -> Node {
-  var node = Node.start("north")
+  var node = Node.start("north", ["south", "east"])
   for request in [register("Ana"), register("Anna"), same_person("north-1", "north-2")] {
     _ = node.submit(request)
   }
@@ -20,17 +26,19 @@ fn north_with_a_claim() -> Node {
 
 test "a restart keeps every change, and carries on numbering" {
   earlier = north_with_a_claim()
-  var node = Node.start("north")
+  var node = Node.start("north", ["south", "east"])
   expect node.replica.changes == earlier.replica.changes
   expect node.submit(register("Bo")) == id("north-4")
 }
 
-test "a change that's torn by a power cut is neither confirmed nor kept" {
+test "a change that's torn by a power cut is not confirmed, sent or kept" {
   var node = north_with_a_claim()
+  sent_before = Radio.sent.size
   Storage.cut_power_in_next_write(50)
   expect node.submit(:retract(id("north-3"))) fails PowerCut {}
+  expect Radio.sent.size == sent_before
   expect node.replica.changes.size == 3
-  expect Node.start("north").replica.changes == node.replica.changes
+  expect Node.start("north", ["south", "east"]).replica.changes == node.replica.changes
 }
 
 test "requests that make no sense here are refused, and change nothing" {
@@ -59,4 +67,44 @@ test "a correction replaces the earlier ones that this shelter holds" {
   var node = north_with_a_claim()
   for phone in ["555", "556"] { _ = node.submit(:correct(id("north-1"), :phone, phone)) }
   expect details.values(node.replica, id("north-1"), :phone) == ["556"]
+}
+
+test "a node announces its change to every peer" {
+  var node = Node.start("north", ["south", "east"])
+  _ = node.submit(register("Ana"))
+  announcement = Message.changes([registration("north-1", "Ana")])
+  expect Radio.sent == [("south", announcement), ("east", announcement)]
+}
+
+test "a node asks each peer in turn, and one with no peers asks nobody" {
+  for now in 0..3 * ticks_between_summaries {
+    Node.start("north", ["south", "east"]).tick(now)
+    Node.start("north", []).tick(now)
+  }
+
+  expect Radio.sent.map(sent => sent.0) == ["south", "east", "south"]
+}
+
+test "what a peer sent is saved once, and survives a restart" {
+  var node = Node.start("north", ["south"])
+  message = Message.changes([registration("south-2", "Bo")])
+  node.receive("south", message)
+  saved = Storage.contents()
+  node.receive("south", message)
+  expect Storage.contents() == saved
+  expect Node.start("north", ["south"]).replica.has_registration(id("south-2"))
+}
+
+test "a peer gets a long backlog in batches, even past a change that nobody has" {
+  backlog = List.filled_by(changes_per_message + 1, at => registration("gone-{at + 2}", "Bo"))
+  var node = Node.start("north", ["south"]), theirs = Summary.new()
+  node.receive("gone", :changes(backlog))
+  for batch in backlog.chunks(changes_per_message) {
+    node.receive("south", :summary(theirs))
+    expect Radio.sent.last() == ("south", :changes(copy batch))
+    for change in batch { theirs.add(change.id) }
+  }
+
+  node.receive("south", :summary(theirs))
+  expect Radio.sent.size == 2
 }
