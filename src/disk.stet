@@ -12,6 +12,10 @@ pub fn SimulatedDisk.cut_power_in_next_write(edit self, kept: Percent) {
   @next_write_stops_at = kept
 }
 
+pub fn SimulatedDisk.is_power_cut_pending(self) -> Bool { @next_write_stops_at is not none }
+
+pub fn SimulatedDisk.cancel_power_cut(edit self) { @next_write_stops_at = none }
+
 pub SimulatedDisk is Storage {
   fn contents(self) -> List<u8> { @saved }
 

@@ -38,7 +38,7 @@ pub type Node {
   pub readonly name: ShelterName,
   peers: List<ShelterName>,
   pub readonly replica: Replica,
-  summary: Summary,
+  pub readonly summary: Summary,
 }
 
 // Starts from whatever the disk holds. The next serial comes from there too, so none is used twice.

@@ -1,0 +1,81 @@
+import ./groups
+import ./network { Conditions, Delays }
+import ./samples { id }
+
+const max_ticks = 10_000
+
+fn register(name: Str) -> Request { :register([(:name, name)]) }
+
+fn Simulation.group_count(self, name: Str) -> Int {
+  node = @node(name) else panic("{name} is down")
+  groups.all_groups(node.replica).size
+}
+
+// Every shelter holds the registrations a-1 and b-1.
+fn two_registrations() -> Simulation {
+  var simulation = Simulation.new(["a", "b", "c"], 1)
+  for name in ["a", "b"] { _ = simulation.submit(name, register("Ana")) }
+  expect simulation.settle(max_ticks)
+  simulation
+}
+
+test "a claim that arrives long after its retraction doesn't come back, even across a restart" {
+  var simulation = two_registrations()
+  simulation.network.conditions = Conditions {
+    repeat: 100,
+    delays: Delays { shortest: 200, longest: 200 },
+  }
+
+  made = simulation.submit("a", :same_person(id("a-1"), id("b-1"), ""))
+  simulation.network.conditions = Conditions {}
+  _ = simulation.submit("a", :retract(made))
+
+  for _ in 0..250 {
+    simulation.wait(1)
+    simulation.crash("b")
+    simulation.restart("b")
+    expect simulation.group_count("b") == 2 and simulation.group_count("c") == 2
+  }
+}
+
+test "a change spreads through a peer after its author is gone" {
+  var simulation = two_registrations()
+  simulation.network.partition([["c"]])
+  _ = simulation.submit("a", :same_person(id("a-1"), id("b-1"), ""))
+  expect simulation.settle(max_ticks)
+  expect simulation.group_count("c") == 2
+
+  simulation.crash("a")
+  simulation.network.partition([])
+  expect simulation.settle(max_ticks)
+  expect simulation.group_count("c") == 1
+  expect simulation.submit("a", register("Bo")) fails ShelterIsDown {}
+}
+
+test "a change that was saved but never announced still spreads, and keeps its id" {
+  var simulation = two_registrations()
+  simulation.crash_in_next_save("c", 100)
+  expect simulation.submit("c", register("Bo")) fails PowerCut {}
+  expect simulation.node("c") is none
+
+  simulation.restart("c")
+  expect simulation.submit("c", register("Cy")) == id("c-2")
+  expect simulation.settle(max_ticks)
+  expect simulation.group_count("a") == 4
+}
+
+test "shelters catch up while they keep crashing" (seed: u32) {
+  var simulation = Simulation.new(["a", "b", "c"], seed)
+  simulation.network.conditions = Conditions { loss: 100 }
+  for name in ["a", "b", "c"] { _ = simulation.submit(name, register("Ana")) }
+  expect not simulation.settle(50)
+
+  simulation.network.conditions = Conditions { loss: 20 }
+  simulation.crash_chance = 5
+  simulation.wait(1000)
+  expect simulation.crash_count > 0
+  for name in ["a", "b", "c"] {
+    simulation.restart(name)
+    expect simulation.group_count(name) == 3
+  }
+}
