@@ -1,0 +1,88 @@
+// Explains a group: the claims about its members, and which of them it can't do without.
+import graph
+import ./changes { Id }
+import ./groups { Group }
+import ./replica { Replica }
+
+pub type Status =
+  | only_link  // Retracting it would split the group.
+  | backed_up  // Another chain of standing claims connects the same pair.
+  | retracted(retractions: List<Id>)
+
+pub data Claim { id: Id, first: Id, second: Id, reason: Text, status: Status }
+
+// A standing claim, with its two registrations as positions in the group.
+type Edge { ends: (Size, Size), claim_at: Size }
+
+// Every claim that names a member of the group, in order of their ids.
+pub fn claims_about(replica: Replica, group: Group) -> List<Claim> {
+  ids = Set.of(group.members.flat_map(member => copy replica.changes_about(member))).keys().sorted()
+  var position = Map<Id, Size>()
+  for at, member in group.members { position[member] = at }
+
+  var claims = List<Claim>(), edges = List<Edge>()
+  for id in ids {
+    :same_person(first, second, reason) = replica.changes[id] else continue
+    var status = Status.only_link
+    if replica.is_retracted(id) {
+      status = :retracted(replica.changes_about(id).sorted())
+    } else {
+      edges.push(Edge { ends: (position[first], position[second]), claim_at: claims.size })
+    }
+
+    claims.push(Claim { id, first, second, reason, status })
+  }
+
+  for at in claims_on_cycles(group.members.size, edges) { claims[at].status = :backed_up }
+  claims
+}
+
+// A spanning tree's entry for one member. A parent always has a lower rank than its children.
+type Branch { parent_rank: Size, claim_at: Size? }
+
+// Each edge that a spanning tree leaves out closes a cycle with the tree's path between its ends.
+// Paths are collapsed once they've been climbed, so a large group takes about linear time.
+fn claims_on_cycles(member_count: Size, edges: [Edge]) -> List<Size> {
+  (rank, tree) = spanning_tree(member_count, edges)
+  in_tree = Set.of(tree.filter_map(branch => branch.claim_at))
+  var on_cycles = List<Size>(), collapsed = graph.UnionFind.new()
+  for edge in edges {
+    if in_tree.has(edge.claim_at) { continue }
+    on_cycles.push(edge.claim_at)
+    loop {
+      // A set's root is its lowest rank, which is the top of a collapsed path.
+      one = collapsed.find(rank[edge.ends.0])
+      another = collapsed.find(rank[edge.ends.1])
+      if one == another { break }
+      deeper = max(one, another)
+      on_cycles.push(tree[deeper].claim_at else panic("only rank 0 has no parent"))
+      _ = collapsed.union(deeper, tree[deeper].parent_rank)
+    }
+  }
+
+  on_cycles
+}
+
+// Ranks the members breadth first. Returns each member's rank, and each rank's branch.
+fn spanning_tree(member_count: Size, edges: [Edge]) -> (Map<Size, Size>, List<Branch>) {
+  var exits = List.filled(member_count, List<(Size, Size)>())
+  for edge in edges {
+    exits[edge.ends.0].push((edge.ends.1, edge.claim_at))
+    exits[edge.ends.1].push((edge.ends.0, edge.claim_at))
+  }
+
+  var rank = Map<Size, Size>(), pending = Deque<Size>()
+  var tree: List<Branch> = [Branch { parent_rank: 0, claim_at: none }]
+  rank[0] = 0
+  pending.push_back(0)
+  while pending.pop_front() is some(member) {
+    for (other, claim_at) in exits[member] {
+      if rank.has(other) { continue }
+      rank[other] = tree.size
+      tree.push(Branch { parent_rank: rank[member], claim_at })
+      pending.push_back(other)
+    }
+  }
+
+  (rank, tree)
+}

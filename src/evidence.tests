@@ -1,0 +1,39 @@
+import ./changes { Change }
+import ./groups { group_of }
+import ./samples { id, replica_of, retraction, same_person }
+
+type Member = Int where 1 <= it <= 7
+
+test "a group's claims are listed with their standing, and another group's aren't" {
+  replica = replica_of([
+    same_person("b-1", "r-2", "r-1"),
+    same_person("a-1", "r-1", "r-2"),
+    same_person("a-2", "r-2", "r-3"),
+    same_person("a-3", "r-3", "r-4"),
+    same_person("a-4", "r-4", "r-5"),
+    retraction("c-1", "a-3"),
+    retraction("b-2", "a-3"),
+  ])
+  claims = claims_about(replica, group_of(replica, id("r-1")))
+  expect claims.map(each => "{each.id}") == ["a-1", "a-2", "a-3", "b-1"]
+  expect claims.map(each => each.status)
+    == [:backed_up, :only_link, :retracted([id("b-2"), id("c-1")]), :backed_up]
+}
+
+test "a claim is called the only link exactly when retracting it splits the group" (
+  pairs: List<(Member, Member)>,
+) {
+  var changes = List<Change>()
+  for at, (first, second) in pairs {
+    changes.push(same_person("a-{at + 1}", "r-{first}", "r-{second}"))
+  }
+
+  replica = replica_of(changes)
+  group = group_of(replica, id("r-1"))
+  claims = claims_about(replica, group)
+  expect claims.size == pairs.count(pair => group.members.has(id("r-{pair.0}")))
+  for made in claims {
+    afterward = group_of(replica_of(changes + [retraction("z-1", "{made.id}")]), id("r-1"))
+    expect (made.status is :only_link) == (afterward.members != group.members)
+  }
+}
