@@ -1,0 +1,48 @@
+import random
+import ./changes { Change }
+import ./samples { correction, id, registration, replica_of, retraction, same_person }
+
+test "a lookup shows the whole group and its claims, in any order of arrival" (seed: u32) {
+  var changes: List<Change> = [
+    registration("a-1", "Ana"),
+    registration("b-1", "Hanna"),
+    registration("c-1", "Bo"),
+    correction("a-2", "b-1", :phone, "555", []),
+    correction("b-2", "b-1", :phone, "556", []),
+    correction("c-2", "c-1", :name, "", []),
+    Change { id: id("a-3"), action: :same_person(id("a-1"), id("b-1"), "same scar") },
+    same_person("b-3", "b-1", "a-1"),
+    same_person("b-4", "b-1", "d-1"),
+    same_person("b-5", "b-1", "c-1"),
+    retraction("c-3", "b-5"),
+    retraction("a-4", "b-5"),
+  ]
+  var rng = random.new(seed)
+  rng.shuffle(edit changes)
+  replica = replica_of(changes)
+
+  expect find(replica, each("an", "hanna", "b-1")) == [
+    "group a-1, 3 registrations",
+    `  a-1: name "Ana"`,
+    `  b-1: name "Hanna", phone "555" or "556" (in conflict)`,
+    "  d-1: not received yet",
+    "  held together by:",
+    `    a-3: a-1 = b-1 "same scar" (another chain also links them)`,
+    "    b-3: b-1 = a-1 (another chain also links them)",
+    "    b-4: b-1 = d-1 (the only link)",
+    "  no longer claimed:",
+    "    b-5: b-1 = c-1 (retracted by a-4 and c-3)",
+  ]
+  expect find(replica, "bo")[1] == "  c-1: no details"
+  expect list_groups(replica)
+    == [`group a-1: a-1 "Ana", b-1 "Hanna", d-1 (not received yet)`, "group c-1: c-1 (no name)"]
+}
+
+test "an empty answer says so" {
+  expect list_groups(Replica.new()) == ["no registrations"]
+  expect find(Replica.new(), "a-1") == [`nobody matches "a-1"`]
+}
+
+test "a name can't forge a line" {
+  expect list_groups(replica_of([registration("a-1", "A\nB")])) == [`group a-1: a-1 "A�B"`]
+}
