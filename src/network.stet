@@ -1,5 +1,6 @@
 // A simulated network, which loses, delays and repeats messages, and can be cut into parts.
 import random
+import ./changes { ShelterName }
 import ./disk { Percent }
 import ./node { Message }
 
@@ -31,7 +32,7 @@ pub type Network {
 pub fn Network.new(rng: random.Rng) -> Network { Network { rng } }
 
 // Cuts the network into these parts, and one more for any shelters that aren't listed.
-pub fn Network.partition(edit self, parts: [List<Text>]) {
+pub fn Network.partition(edit self, parts: [List<ShelterName>]) {
   @parts.clear()
   for number, part in parts {
     for name in part { @parts[name] = number }

@@ -58,7 +58,7 @@ pub fn Simulation.submit(edit self, name: Str, request: Request) -> Id {
 }
 
 // The shelter loses all that isn't on its disk, and stays down until it's restarted.
-pub fn Simulation.crash(edit self, name: Str) {
+pub fn Simulation.crash(edit self, name: ShelterName) {
   edit shelter = @shelters[name]
   if shelter.power is :up(_) { @crash_count += 1 }
   shelter.power = :down
@@ -66,7 +66,7 @@ pub fn Simulation.crash(edit self, name: Str) {
 }
 
 // The shelter will crash in its next save, with this share of the bytes written.
-pub fn Simulation.crash_in_next_save(edit self, name: Str, kept: Percent) {
+pub fn Simulation.crash_in_next_save(edit self, name: ShelterName, kept: Percent) {
   @shelters[name].disk.cut_power_in_next_write(kept)
 }
 

@@ -1,0 +1,140 @@
+// Carries out a script's commands on a simulation, and words the answers.
+import ./changes { Action, Id, ShelterName }
+import ./groups
+import ./journal { PowerCut }
+import ./lookup
+import ./node { Refusal, Request }
+import ./replica { Replica }
+import ./script { Command, Mistake, StaffCommand }
+import ./simulation { ShelterIsDown, Simulation }
+
+pub data NotSettled { ticks: Int }
+
+// It has no simulation until the script names its shelters.
+pub type Session { seed: Int, pub readonly simulation: Simulation? = none }
+
+pub fn Session.new(seed: Int) -> Session { Session { seed } }
+
+// Returns the lines to print.
+pub fn Session.run_line(edit self, line: Str) -> List<Text> {
+  command = script.parse(line) else return []
+  if edit @simulation is some(simulation) { return run(edit simulation, command) }
+  :shelters(names) = command else fail Mistake { message: "begin with: shelters NAME..." }
+  @simulation = Simulation.new(names, @seed)
+  []
+}
+
+fn run(edit simulation: Simulation, command: Command) -> List<Text> {
+  for name in shelters_named(command) {
+    if not simulation.names().has(name) { fail Mistake { message: "no shelter is called {name}" } }
+  }
+
+  match command {
+    :shelters(_) => fail Mistake { message: "the shelters have already been named" }
+    :staff(name, asked) =>
+      return answer_staff(edit simulation, name, asked).map(line => "{name}: {line}")
+    :network(conditions, crash_chance) => {
+      simulation.network.conditions = conditions
+      simulation.crash_chance = crash_chance
+    }
+    :partition(parts) => simulation.network.partition(parts)
+    :crash(name) => simulation.crash(name)
+    :crash_in_save(name, kept) => simulation.crash_in_next_save(name, kept)
+    :restart(name) => {
+      simulation.crash(name)
+      simulation.restart(name)
+    }
+    :wait(ticks) => simulation.wait(ticks)
+    :settle(ticks) => if not simulation.settle(ticks) { fail NotSettled { ticks } }
+    :status => return status(simulation)
+  }
+
+  []
+}
+
+fn shelters_named(command: Command) -> List<ShelterName> {
+  match command {
+    :staff(name, _) | :crash(name) | :crash_in_save(name, _) | :restart(name) => [name]
+    :partition(parts) => parts.flat_map(part => copy part)
+    :shelters(_) | :network(_, _) | :wait(_) | :settle(_) | :status => []
+  }
+}
+
+fn answer_staff(edit simulation: Simulation, name: Str, asked: StaffCommand) -> List<Text> {
+  {
+    match asked {
+      :find(query) => lookup.find(replica_at(simulation, name), query)
+      :groups => lookup.list_groups(replica_at(simulation, name))
+      :submit(request) => {
+        id = simulation.submit(name, request)
+        [describe_change(replica_at(simulation, name), request, id)]
+      }
+    }
+  } catch failure {
+    match failure {
+      Refusal(refusal) => ["refused: {describe_refusal(refusal)}"]
+      ShelterIsDown(_) => ["no answer: the shelter is down"]
+      PowerCut(_) => ["crashed while saving, so the change may or may not have been kept"]
+    }
+  }
+}
+
+fn replica_at(simulation: Simulation, name: Str) -> read Replica {
+  (simulation.node(name) else fail ShelterIsDown {}).replica
+}
+
+fn describe_change(replica: Replica, request: Request, id: Id) -> Text {
+  match request {
+    :register(_) => "registered {id}"
+    :same_person(first, second, _) => "claim {id} says {first} = {second}"
+    :correct(record, field, _) => "{id} corrects the {field.name} of {record}"
+    :retract(claim_id) => {
+      :same_person(first, second, _) =
+        replica.changes[claim_id] else panic("only a claim is retracted")
+      is_whole = groups.group_of(replica, first).members.has(second)
+      outcome = if is_whole {
+        "are still linked by other claims"
+      } else {
+        "are now in separate groups"
+      }
+
+      "{id} retracts {claim_id}; {first} and {second} {outcome}"
+    }
+  }
+}
+
+fn describe_refusal(refusal: Refusal) -> Text {
+  match refusal {
+    :no_details => "a registration needs at least one detail"
+    :unknown_registration(id) => "this shelter has no registration {id}"
+    :same_registration => "a claim needs two different registrations"
+    :already_claimed(id) => "this shelter already claims that, in {id}"
+    :unknown_claim(id) => "this shelter has no claim {id}"
+    :already_retracted(id) => "{id} is already retracted"
+  }
+}
+
+fn status(simulation: Simulation) -> List<Text> {
+  traffic = simulation.network.traffic
+  var lines: List<Text> = [
+    "tick {simulation.network.now}: {traffic.sent} sent, {traffic.repeated} repeated, "
+      + "{traffic.lost} lost, {traffic.arrived} arrived, "
+      + simulation.crash_count.with_noun("crash", "crashes"),
+  ]
+  var views = Set<List<List<Id>>>()
+  for name in simulation.names() {
+    node = simulation.node(name) else {
+      lines.push("{name}: down")
+      continue
+    }
+
+    view = groups.all_groups(node.replica).map(group => group.members)
+    change_count = node.replica.changes.size.with_noun("change", "changes")
+    lines.push("{name}: {change_count}, {view.size.with_noun("group", "groups")}")
+    views.add(view)
+  }
+
+  if views.size == 1 { lines.push("the running shelters show the same groups") }
+  if views.size > 1 { lines.push("the running shelters show different groups") }
+  lines
+}
