@@ -2,6 +2,7 @@
 import cli
 import io
 import system
+import ./drill
 import ./script { Mistake }
 import ./session { NotSettled, Session }
 
@@ -13,8 +14,15 @@ data Options {
 
 type Command =
   | run(script: cli.File?)  // carry out a script, or the commands on standard input
+  | drill(Drill)            // play out a random disaster, and print it as a script
+
+data Drill {
+  shelters: Size = 4,  // how many shelters there are
+  steps: Size = 100,   // how many things happen
+} where shelters >= 1, "a drill needs at least one shelter"
 
 Options is cli.Cli { command as "COMMAND" }
+Drill is cli.Cli
 
 // Answers each line as it's read. A mistake ends a script, but not a session at a terminal.
 fn run_script(file: cli.File?, seed: Int) -> u8 {
@@ -46,5 +54,12 @@ fn main() -> u8 {
   options = cli.read<Options>("evacuees") catch e { return cli.report(e) }
   match options.command {
     :run(file) => run_script(file, options.seed) catch e { report(2, "{e}") }
+    :drill(size) => {
+      drill.play(options.seed, size.shelters, size.steps) catch wait {
+        return report(1, "not settled after {wait.ticks} ticks")
+      }
+
+      0
+    }
   }
 }

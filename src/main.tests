@@ -88,6 +88,24 @@ test "at a terminal, the session goes on after a mistake" with scenarios {
   })
 }
 
+type FewShelters = Int where 1 <= it <= 6
+
+test "a drill ends in agreement, and replays as a script" (seed: u32, shelters: FewShelters)
+    with scenarios {
+  with_tool(() => {
+    drilled = run_command("drill --seed {seed} --shelters {shelters} --steps 60")
+    expect drilled.exit_code == 0
+    answers = drilled.stdout.lines().filter_map(line => line.strip_prefix("#   "))
+    expect answers.last_where(line => line.starts_with("the running"))
+      == "the running shelters show the same groups"
+    expect run_command("run --seed {seed}", input: drilled.stdout).stdout.lines() == answers
+  })
+}
+
+test "a drill needs a shelter" with scenarios {
+  with_tool(() => { expect run_command("drill --shelters 0").exit_code == 2 })
+}
+
 test "a reader that goes away ends the tool with 141" with scenarios {
   with_tool(() => {
     process = start_command("run flood.txt")
