@@ -37,11 +37,7 @@ proof fn chain_stays(
 
   claim found.has(chain.records[at])
 
-  if at > 0 {
-    chain_stays(changes, found, chain, start, end, at - 1)
-    prove are_joined(changes, chain.records[at - 1], chain.records[at])
-    prove has_neighbors(changes, found, chain.records[at - 1])
-  }
+  if at > 0 { chain_stays(changes, found, chain, start, end, at - 1) }
 }
 
 // A set that has the neighbors of all its members has every chain that starts in it.
@@ -72,12 +68,6 @@ proof fn same_links(one: Map<Id, Action>, another: Map<Id, Action>, start: Id) {
   prove every a: Id {
     every b: Id {
       if are_joined(one, a, b) { are_joined(another, a, b) }
-    }
-  }
-
-  prove every end: Id {
-    every chain: Chain {
-      if is_chain(one, chain, start, end) { is_chain(another, chain, start, end) }
     }
   }
 }
