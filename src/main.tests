@@ -60,6 +60,17 @@ test "refusals and outages are answers, and the script goes on" with scenarios {
   })
 }
 
+test "the status shows a shelter that's down" with scenarios {
+  with_tool(() => {
+    expect run_lines(["shelters a b", "crash a", "status"]).stdout.lines() == [
+      "tick 0: 0 sent, 0 repeated, 0 lost, 0 arrived, 1 crash",
+      "a: down",
+      "b: 0 changes, 0 groups",
+      "the running shelters show the same groups",
+    ]
+  })
+}
+
 fn failure(exit_code: u8, message: Str) -> CommandResult {
   CommandResult { exit_code, stderr: "evacuees: {message}\n" }
 }

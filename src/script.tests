@@ -37,6 +37,7 @@ test "mistakes are refused" {
     "a: claim a-1",
     "a: retract 3",
     "network loss=101",
+    "network speed=1",
     "network delay=0",
     "network delay=8..2",
     "network delay=4294967296",

@@ -79,3 +79,14 @@ test "shelters catch up while they keep crashing" (seed: u32) {
     expect simulation.group_count(name) == 3
   }
 }
+
+test "settling waits for shelters that crashed at random, but not for one that was stopped" {
+  var simulation = two_registrations()
+  simulation.crash_chance = 100
+  simulation.wait(1)
+  expect simulation.names().all(name => simulation.node(name) is none)
+
+  simulation.crash("c")
+  expect simulation.settle(max_ticks)
+  expect simulation.names().map(name => simulation.node(name) is not none) == [true, true, false]
+}
