@@ -1,6 +1,6 @@
 import ./disk { SimulatedDisk }
 import ./journal { PowerCut, Storage }
-import ./samples { id, registration }
+import ./samples { correction, id, registration }
 
 type FakeRadio { sent: List<(Text, Message)> = [] }
 
@@ -61,6 +61,44 @@ test "a pair can be claimed again after a retraction, as a new claim" {
 
   again = node.submit(same_person("north-1", "north-2"))
   expect node.replica.is_retracted(id("north-3")) and not node.replica.is_retracted(again)
+}
+
+// Has received all that north_with_a_claim holds.
+fn south_with_norths_claim() -> Node {
+  var node = Node.start("south", ["north"])
+  node.receive("north", :changes([
+    registration("north-1", "Ana"),
+    registration("north-2", "Anna"),
+    samples.same_person("north-3", "north-1", "north-2"),
+  ]))
+
+  node
+}
+
+test "a shelter can make its own claim about a pair that another has claimed, and it survives" {
+  var node = south_with_norths_claim()
+  own = node.submit(each(same_person("north-1", "north-2"), same_person("north-2", "north-1")))
+  node.receive("north", :changes([samples.retraction("north-4", "north-3")]))
+  expect node.replica.is_retracted(id("north-3")) and not node.replica.is_retracted(own)
+  expect node.submit(same_person("north-1", "north-2")) fails :already_claimed(own)
+}
+
+test "a shelter can retract another's claim" {
+  var node = south_with_norths_claim()
+  expect node.submit(:retract(id("north-3"))) == id("south-1")
+  expect node.replica.is_retracted(id("north-3"))
+}
+
+test "a shelter that sees two others' values in conflict can settle it" {
+  var node = south_with_norths_claim()
+  node.receive("north", :changes([
+    correction("north-4", "north-1", :phone, "555", []),
+    correction("east-1", "north-1", :phone, "556", []),
+  ]))
+  expect details.values(node.replica, id("north-1"), :phone) == ["556", "555"]
+
+  _ = node.submit(:correct(id("north-1"), :phone, "557"))
+  expect details.values(node.replica, id("north-1"), :phone) == ["557"]
 }
 
 test "a correction replaces the earlier ones that this shelter holds" {

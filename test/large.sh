@@ -2,6 +2,16 @@
 # Runs a large disaster through the built program, $PROGRAM. It runs in an empty folder.
 set -eu
 
+# Checks how many lines of a file have some text.
+expect_lines() {
+  found=$(grep -cF -- "$3" "$1" || true)
+  if [ "$found" != "$2" ]; then
+    echo "expected $2 lines with '$3' in $1, but found $found. It ends:"
+    tail -n 8 "$1"
+    exit 1
+  fi
+}
+
 # One shelter, cut off, links 100,000 registrations into a ring. The others then catch up.
 awk 'BEGIN {
   n = 100000
@@ -14,11 +24,12 @@ awk 'BEGIN {
   print "b: retract a-100001\nc: retract a-150001\nsettle\nstatus"
 }' > ring
 "$PROGRAM" run ring > out
-test "$(grep -c 'another chain also links them' out)" = 100000
+expect_lines out 100000 'another chain also links them'
 
 # Each retraction alone leaves the ring connected, but the two together split it.
-test "$(grep -c 'are still linked by other claims' out)" = 2
-test "$(grep -c '200,002 changes, 2 groups' out)" = 3
+expect_lines out 2 'are still linked by other claims'
+expect_lines out 3 '200,002 changes, 2 groups'
 
 "$PROGRAM" drill --shelters 10 --steps 5000 > drill
-grep 'the running shelters' drill | tail -n 1 | grep -q 'the same groups'
+grep 'the running shelters' drill | tail -n 1 > verdict
+expect_lines verdict 1 'the same groups'
