@@ -1,15 +1,19 @@
 // Checks whole runs against a slow model that's written from the spec, and shares no code with the
 // nodes. The rules' numbers are those in NOTES.md.
 import random
-import ./changes { Action, Id, ShelterName }
+import ./changes { Action, Correction, Field, Id, ShelterName }
 import ./details
 import ./disk { Percent }
 import ./groups
+import ./journal { PowerCut }
+import ./lookup
 import ./network { Conditions, Delays }
-import ./node { Request }
-import ./simulation { Simulation }
+import ./node { Refusal, Request }
+import ./replica { Replica }
+import ./simulation { ShelterIsDown, Simulation }
 
 const names: List<ShelterName> = ["a", "b", "c", "d"]
+const fields: List<Field> = [:name, :phone]
 
 type Step = register | same_person | retract | correct | crash | tear | restart | partition | wait
 
@@ -28,34 +32,87 @@ fn expected_groups(changes: Map<Id, Action>) -> List<List<Id>> {
   result.filter(group => group.any(id => changes.has(id))).sorted()
 }
 
+// The corrections to a detail that are on show: those that none of the others was made to replace.
+fn shown_corrections(changes: Map<Id, Action>, record: Id, field: Field) -> List<(Id, Correction)> {
+  all = changes.filter_map((id, action) => {
+    :correct(made) = action else return none
+    if made.record == record and made.field == field { (id, made) } else { none }
+  })
+
+  all.filter(one => not all.any(other => other.1.replaces.has(one.0))).sorted_by(one => one.0)
+}
+
+fn expected_values(changes: Map<Id, Action>, record: Id, field: Field) -> List<Text> {
+  shown = shown_corrections(changes, record, field)
+  if not shown.is_empty() { return Set.of(shown.map(one => one.1.value)).keys() }
+  :register(given) = changes[record] else panic("only a registration has details")
+  [Map.of_pairs(given).get(field) else ""]
+}
+
+type Outcome = made(Action) | refused(Refusal)
+
+// What a shelter that holds these changes has to do with a request.
+fn expected_outcome(changes: Map<Id, Action>, name: Str, request: Request) -> Outcome {
+  records = changes.keys().filter(id => changes[id] is :register(_))
+  standing = changes.keys().filter(id => not changes.values().has(:retract(id)))
+  match request {
+    :register(given) if given.all(detail => detail.1.trim() == "") => :refused(:no_details)
+    :register(given) => :made(:register(given))
+    :same_person(record, _, _) | :correct(record, _, _) if not records.has(record) =>
+      :refused(:unknown_registration(record))
+    :same_person(_, record, _) if not records.has(record) => :refused(:unknown_registration(record))
+    :same_person(first, second, _) if first == second => :refused(:same_registration)
+    :same_person(first, second, reason) => {
+      for id in standing {
+        :same_person(a, b, _) = changes[id] else continue
+        if id.shelter == name and Set.of([a, b]) == Set.of([first, second]) {
+          return :refused(:already_claimed(id))
+        }
+      }
+
+      :made(:same_person(first, second, reason))
+    }
+    :retract(id) if changes.get(id) is not some(:same_person(_, _, _)) =>
+      :refused(:unknown_claim(id))
+    :retract(id) if not standing.has(id) => :refused(:already_retracted(id))
+    :retract(id) => :made(:retract(id))
+    :correct(record, field, value) => {
+      replaces = shown_corrections(changes, record, field).map(one => one.0)
+      :made(:correct(Correction { record, field, value, replaces }))
+    }
+  }
+}
+
 type World {
   simulation: Simulation,
   rng: random.Rng,
-  ever_seen: Map<Id, Action> = Map(),
+  asked: Map<Id, Action> = Map(),  // What the model says that each id should name.
+  ever_seen: Set<Id> = Set(),
   held: Map<Text, List<Id>> = Map(),  // What each shelter has confirmed or shown.
-  // Each phone number that a shelter was showing when its staff asked to correct it.
+  may_tear: Set<Text> = Set(),        // The shelters that were told to crash in their next save.
+  // Each value that a shelter was showing when it agreed to correct that detail.
   overwritten: Set<Text> = Set(),
 }
 
 fn World.take_step(edit self, number: Int) {
   name = names[@rng.below(names.size)]
   record = @any_id(action => action is :register(_))
+  field = fields[@rng.below(fields.size)]
   match Step.all[@rng.below(Step.all.size)] {
-    :register => if @ever_seen.count((_, action) => action is :register(_)) < 6 {
-      @ask(name, :register([(:name, "Ana")]))
+    :register => if @asked.count((_, action) => action is :register(_)) < 6 {
+      @ask(name, :register([(:note, " "), (field, if @rng.below(8) == 0 { "" } else { "Ana" })]))
     }
-    :same_person => @ask(name, :same_person(record, @any_id(action => action is :register(_)), ""))
+    :same_person =>
+      @ask(name, :same_person(record, @any_id(action => action is :register(_)), "{number}"))
     :retract => @ask(name, :retract(@any_id(action => action is :same_person(_, _, _))))
-    :correct => {
-      if @simulation.node(name) is some(node) {
-        @overwritten.extend(details.values(node.replica, record, :phone))
-      }
-
-      @ask(name, :correct(record, :phone, "{number}"))
+    :correct => @ask(name, :correct(record, field, "{number}"))
+    :crash => if @rng.below(3) == 0 {
+      @simulation.crash(name)
+      _ = @may_tear.swap_remove(name)
     }
-    :crash => if @rng.below(3) == 0 { @simulation.crash(name) }
     :tear => if @rng.below(3) == 0 {
       @simulation.crash_in_next_save(name, min(@rng.below(150), 100))
+      @may_tear.add(name)
     }
     :restart => for each in names {
       if each == name or @simulation.node(each) is none { @simulation.restart(each) }
@@ -65,15 +122,42 @@ fn World.take_step(edit self, number: Int) {
   }
 }
 
+// Now and then it's the id of the wrong kind of change.
 fn World.any_id(edit self, is_wanted: fn(Action) -> Bool) -> Id {
-  ids = @ever_seen.filter_map((id, action) => if is_wanted(action) { id } else { none })
+  is_any_kind = @rng.below(10) == 0
+  ids = @asked.filter_map((id, action) => if is_any_kind or is_wanted(action) { id } else { none })
   @rng.choice(ids) else Id { shelter: "nobody", serial: 1 }
 }
 
-fn World.ask(edit self, name: Str, request: Request) {
-  id = @simulation.submit(name, request) catch _ { return }
-  expect not @ever_seen.has(id)  // Rule 5.
-  @held.get_or_insert(name, []).push(id)
+fn World.ask(edit self, name: ShelterName, request: Request) {
+  node = @simulation.node(name) else {
+    expect @simulation.submit(name, request) fails ShelterIsDown {}
+    return
+  }
+
+  changes = copy node.replica.changes
+  match expected_outcome(changes, name, request) {
+    :refused(refusal) => {
+      expect @simulation.submit(name, request) fails Refusal(given) and given == refusal
+      expect @simulation.node(name)?.replica.changes == changes
+    }
+    :made(action) => {
+      id = Id { shelter: name, serial: changes.count((own, _) => own.shelter == name) + 1 }
+      expect not @ever_seen.has(id)  // Rule 5. Only an id whose save was lost is used again.
+      @asked[id] = action
+      if action is :correct(made) {
+        @overwritten.extend(expected_values(changes, made.record, made.field))
+      }
+
+      confirmed = @simulation.submit(name, request) catch PowerCut(_) {
+        expect @may_tear.swap_remove(name)
+        return
+      }
+
+      expect confirmed == id
+      @held.get_or_insert(name, []).push(id)
+    }
+  }
 }
 
 fn World.check(edit self) {
@@ -84,11 +168,27 @@ fn World.check(edit self) {
     // Rule 5, and so rule 3, since a retraction is a change.
     expect @held.get_or_insert(name, []).all(id => changes.has(id))
     @held[name] = changes.keys()
-    for id, action in changes { expect @ever_seen.get_or_insert(id, action) == action }
+    @ever_seen.extend(changes.keys())
+    for id, action in changes { expect @asked.get(id) == action }
 
     // Rules 1 and 2.
     expect groups.all_groups(node.replica).map(group => group.members) == expected_groups(changes)
+
+    // Rule 7.
+    for record in changes.keys().filter(id => changes[id] is :register(_)) {
+      for field in fields {
+        expect details.values(node.replica, record, field)
+          == expected_values(changes, record, field)
+      }
+    }
   }
+}
+
+// All that staff can be shown.
+fn lookups(replica: Replica) -> List<Text> {
+  lookup.list_groups(replica)
+    + lookup.find(replica, "ana")
+    + replica.changes.keys().sorted().flat_map(id => lookup.find(replica, "{id}"))
 }
 
 test "every rule holds through a long run of faults" (seed: u32, repeat: Percent, longest: u8) {
@@ -110,14 +210,15 @@ test "every rule holds through a long run of faults" (seed: u32, repeat: Percent
   expect world.simulation.settle(100_000)
   world.check()
 
-  for name in names {
-    node = world.simulation.node(name) else panic("every shelter was restarted")
-    expect node.replica.changes == world.ever_seen  // Rules 6 and 4.
+  nodes = names.map(name => world.simulation.node(name) else panic("every shelter was restarted"))
+  for node in nodes {
+    expect Set.of(node.replica.changes.keys()) == world.ever_seen  // Rule 6.
+    expect lookups(node.replica) == lookups(nodes[0].replica)      // Rule 4.
 
     // Rule 7.
-    for _, action in world.ever_seen {
+    for _, action in node.replica.changes {
       if action is :correct(made) and not world.overwritten.has(made.value) {
-        expect details.values(node.replica, made.record, :phone).has(made.value)
+        expect details.values(node.replica, made.record, made.field).has(made.value)
       }
     }
   }
