@@ -113,12 +113,44 @@ pub proof fn same_changes_give_same_group(one: Replica, another: Replica, record
   }
 }
 
+// The members are exactly those that a chain of standing claims links to the record, in order.
+spec fn is_group_of(changes: Map<Id, Action>, group: Group, record: Id) -> Bool {
+  group.members.strictly_sorted((a, b) => a < b) and every other: Id {
+    group.members.has(other) == are_linked(changes, record, other)
+  }
+}
+
+spec fn is_listed(groups: [Group], record: Id) -> Bool {
+  any group in groups { group.members.has(record) }
+}
+
 // The groups that these registrations are in, each once, in order of their names.
 pub fn groups_of(replica: Replica, records: [Id]) -> List<Group> {
+  claim every record in records { is_listed(result, record) }
+  claim every group in result {
+    any record in records { is_group_of(replica.changes, group, record) }
+  }
+
+  claim result.strictly_sorted((a, b) => a.members[0] < b.members[0])
+
   var groups = List<Group>(), placed = Set<Id>()
-  for record in records {
+  for at, record in records {
+    invariant every id: Id { placed.has(id) == is_listed(groups, id) }
+    invariant every i in 0..at { placed.has(records[i]) }
+    invariant every group in groups {
+      any each in records { is_group_of(replica.changes, group, each) }
+    }
+
+    invariant every j in 0..groups.size {
+      every i in 0..j { groups[i].members[0] != groups[j].members[0] }
+    }
+
     if placed.has(record) { continue }
     group = group_of(replica, record)
+    prove every earlier in groups { earlier.members[0] != group.members[0] } by {
+      groups_that_meet(replica.changes, record, group.members[0])
+    }
+
     placed.extend(group.members)
     groups.push(group)
   }
@@ -129,9 +161,49 @@ pub fn groups_of(replica: Replica, records: [Id]) -> List<Group> {
 
 // The groups of all the registrations that have arrived.
 pub fn all_groups(replica: Replica) -> List<Group> {
+  // Nobody is left out.
+  claim every id, action in replica.changes {
+    if action is :register(_) { is_listed(result, id) }
+  }
+
+  // Each group is the whole group of a registration that has arrived.
+  claim every group in result {
+    any id, action in replica.changes {
+      action is :register(_) and is_group_of(replica.changes, group, id)
+    }
+  }
+
+  claim result.strictly_sorted((a, b) => a.members[0] < b.members[0])
+
   groups_of(replica, replica.changes.filter_map((id, action) => if action is :register(_) {
     id
   } else {
     none
   }))
+}
+
+// Nobody is listed in two groups, and so counted twice.
+pub proof fn groups_never_overlap(replica: Replica, record: Id, one: Size, another: Size) {
+  claim if all_groups(replica) returns groups and one < another < groups.size {
+    not (groups[one].members.has(record) and groups[another].members.has(record))
+  }
+
+  if all_groups(replica) returns groups and one < another < groups.size {
+    same_group_if_they_meet(replica.changes, groups[one], groups[another], record)
+  }
+}
+
+// Shelters that hold the same changes list the very same groups, in the same order.
+pub proof fn same_changes_give_same_groups(one: Replica, another: Replica) {
+  require one.changes == another.changes  // This ignores the order that they arrived in.
+
+  claim if all_groups(one) returns here {
+    if all_groups(another) returns there { here == there }
+  }
+
+  if all_groups(one) returns here and all_groups(another) returns there {
+    lists_no_more(one, another)
+    lists_no_more(another, one)
+    same_members_sorted(here, there, (a, b) => a.members[0] < b.members[0])
+  }
 }

@@ -1,6 +1,6 @@
 import random
 import ./changes { Change }
-import ./samples { registration, replica_of, retraction, same_person }
+import ./samples { id, registration, replica_of, retraction, same_person }
 
 fn people() -> List<Change> {
   [registration("a-1", "Ana"), registration("b-1", "Anna"), registration("c-1", "A. Silva")]
@@ -46,4 +46,10 @@ test "the groups don't depend on the order of arrival, or on repeats" (seed: u32
   var arrivals = changes + changes, rng = random.new(seed)
   rng.shuffle(edit arrivals)
   expect shown(arrivals) == "a-1 / b-1 c-1"
+}
+
+test "registrations that share a group give it once, and other groups are left out" {
+  replica = replica_of(people() + [registration("d-1", "Bo"), same_person("a-2", "a-1", "c-1")])
+  found = groups_of(replica, [id("d-1"), id("c-1"), id("a-1"), id("d-1")])
+  expect found.map(group => group.members) == [[id("a-1"), id("c-1")], [id("d-1")]]
 }

@@ -71,3 +71,141 @@ proof fn same_links(one: Map<Id, Action>, another: Map<Id, Action>, start: Id) {
     }
   }
 }
+
+proof fn chain_turns_back(changes: Map<Id, Action>, chain: Chain, start: Id, end: Id, at: Int) {
+  require is_chain(changes, chain, start, end), 0 <= at < chain.records.size
+  decreases chain.records.size - at
+
+  claim are_linked(changes, end, chain.records[at])
+
+  if at == chain.records.size - 1 {
+    linked_to_itself(changes, end)
+  } else {
+    chain_turns_back(changes, chain, start, end, at + 1)
+    chain_grows(changes, end, chain.records[at + 1], chain.records[at])
+  }
+}
+
+proof fn links_turn_back(changes: Map<Id, Action>, start: Id, end: Id) {
+  claim if are_linked(changes, start, end) { are_linked(changes, end, start) }
+
+  prove every chain: Chain {
+    if is_chain(changes, chain, start, end) { are_linked(changes, end, start) }
+  } by {
+    chain_turns_back(changes, chain, start, end, 0)
+  }
+}
+
+proof fn chain_joins(
+  changes: Map<Id, Action>,
+  start: Id,
+  chain: Chain,
+  middle: Id,
+  end: Id,
+  at: Int,
+) {
+  require are_linked(changes, start, middle)
+  require is_chain(changes, chain, middle, end), 0 <= at < chain.records.size
+
+  claim are_linked(changes, start, chain.records[at])
+
+  if at > 0 {
+    chain_joins(changes, start, chain, middle, end, at - 1)
+    chain_grows(changes, start, chain.records[at - 1], chain.records[at])
+  }
+}
+
+proof fn links_join(changes: Map<Id, Action>, start: Id, middle: Id, end: Id) {
+  claim if are_linked(changes, start, middle) and are_linked(changes, middle, end) {
+    are_linked(changes, start, end)
+  }
+
+  prove every chain: Chain {
+    if are_linked(changes, start, middle) and is_chain(changes, chain, middle, end) {
+      are_linked(changes, start, end)
+    }
+  } by {
+    chain_joins(changes, start, chain, middle, end, chain.records.size - 1)
+  }
+}
+
+proof fn groups_that_meet(changes: Map<Id, Action>, one: Id, shared: Id) {
+  require are_linked(changes, one, shared)
+
+  claim every other: Id {
+    are_linked(changes, one, other) == are_linked(changes, shared, other)
+  }
+
+  claim every other: Id {
+    are_linked(changes, other, one) == are_linked(changes, other, shared)
+  }
+
+  links_turn_back(changes, one, shared)
+  prove every other: Id {
+    are_linked(changes, one, other) == are_linked(changes, shared, other)
+  } by {
+    links_join(changes, one, shared, other)
+    links_join(changes, shared, one, other)
+  }
+
+  prove every other: Id {
+    are_linked(changes, other, one) == are_linked(changes, other, shared)
+  } by {
+    links_join(changes, other, one, shared)
+    links_join(changes, other, shared, one)
+  }
+}
+
+proof fn is_group_of_each_member(changes: Map<Id, Action>, group: Group, member: Id) {
+  require any id: Id { is_group_of(changes, group, id) }, group.members.has(member)
+
+  claim is_group_of(changes, group, member)
+
+  prove every id: Id {
+    if is_group_of(changes, group, id) { is_group_of(changes, group, member) }
+  } by {
+    groups_that_meet(changes, id, member)
+  }
+}
+
+proof fn same_group_if_they_meet(changes: Map<Id, Action>, one: Group, another: Group, shared: Id) {
+  require any id: Id { is_group_of(changes, one, id) }
+  require any id: Id { is_group_of(changes, another, id) }
+
+  claim if one.members.has(shared) and another.members.has(shared) { one == another }
+
+  if one.members.has(shared) and another.members.has(shared) {
+    is_group_of_each_member(changes, one, shared)
+    is_group_of_each_member(changes, another, shared)
+    same_members_sorted(one.members, another.members, (a, b) => a < b)
+  }
+}
+
+proof fn lists_no_more(one: Replica, another: Replica) {
+  require one.changes == another.changes
+
+  claim if all_groups(one) returns here {
+    if all_groups(another) returns there {
+      every group in here { there.has(group) }
+    }
+  }
+
+  if all_groups(one) returns here and all_groups(another) returns there {
+    prove every group in here {
+      every id, action in one.changes {
+        if action is :register(_) and is_group_of(one.changes, group, id) { there.has(group) }
+      }
+    } by {
+      same_links(one.changes, another.changes, id)
+      same_links(another.changes, one.changes, id)
+      linked_to_itself(one.changes, id)
+      prove is_group_of(another.changes, group, id)
+      prove is_listed(there, id)
+      prove every other in there {
+        if other.members.has(id) { other == group }
+      } by {
+        same_group_if_they_meet(another.changes, group, other, id)
+      }
+    }
+  }
+}
