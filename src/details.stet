@@ -1,13 +1,41 @@
 // Personal details. A correction replaces only the values that its author saw, so if two shelters
 // correct a detail at once, both values are shown until someone who sees both corrects it again.
 import text_search
-import ./changes { Field, Id }
+import ./changes { Action, Field, Id }
 import ./replica { Replica }
+
+pub spec fn corrects(changes: Map<Id, Action>, id: Id, record: Id, field: Field) -> Bool {
+  changes.get(id) is some(:correct(made)) and made.record == record and made.field == field
+}
+
+spec fn replaces(changes: Map<Id, Action>, later: Id, earlier: Id) -> Bool {
+  changes.get(later) is some(:correct(made)) and made.replaces.has(earlier)
+}
+
+// It's a correction to this detail, and no other one was made to replace it.
+pub spec fn is_current(changes: Map<Id, Action>, id: Id, record: Id, field: Field) -> Bool {
+  corrects(changes, id, record, field) and not any later: Id {
+    corrects(changes, later, record, field) and replaces(changes, later, id)
+  }
+}
 
 // The corrections to this detail that no other has replaced, in order of their ids.
 pub fn current_corrections(replica: Replica, record: Id, field: Field) -> List<Id> {
+  claim every id: Id {
+    result.has(id) == is_current(replica.changes, id, record, field)
+  }
+
   var found = List<Id>(), replaced = Set<Id>()
-  for id in replica.changes_about(record) {
+  about = replica.changes_about(record)
+  for at, id in about {
+    invariant every each: Id {
+      found.has(each) == (about[..at].has(each) and corrects(replica.changes, each, record, field))
+    }
+
+    invariant every each: Id {
+      replaced.has(each) == any later in found { replaces(replica.changes, later, each) }
+    }
+
     if replica.changes[id] is :correct(correction) and correction.field == field {
       found.push(id)
       replaced.extend(correction.replaces)
@@ -19,9 +47,49 @@ pub fn current_corrections(replica: Replica, record: Id, field: Field) -> List<I
 
 // What a detail says now. It's "" if it says nothing, and has several values if shelters disagree.
 pub fn values(replica: Replica, record: Id, field: Field) -> List<Text> {
+  // No correction's value is hidden until another replaces it.
+  claim every id, action in replica.changes {
+    if action is :correct(made) and is_current(replica.changes, id, record, field) {
+      result.has(made.value)
+    }
+  }
+
+  // Once a detail has been corrected, it shows nothing else, and no value twice.
+  claim if any id: Id { is_current(replica.changes, id, record, field) } {
+    every value in result {
+      any id, action in replica.changes {
+        action is :correct(made)
+          and made.value == value
+          and is_current(replica.changes, id, record, field)
+      }
+    }
+  }
+
+  claim result.all_distinct(value => value)
+
+  // Until then, it shows what was registered.
+  claim if replica.changes.get(record) is some(:register(given))
+      and not any id: Id { corrects(replica.changes, id, record, field) } {
+    result == [given.first_where(detail => detail.0 == field)?.1 else ""]
+  }
+
   corrections = current_corrections(replica, record, field)
   if corrections.is_empty() { return [value_given(replica, record, field) else ""] }
-  Set.of(corrections.filter_map(id => value_given(replica, id, field))).keys()
+  given = corrections.filter_map(id => value_given(replica, id, field))
+  prove every id in corrections {
+    replica.changes.get(id) is some(:correct(made)) and given.has(made.value)
+  }
+
+  prove every value in given {
+    any id in corrections {
+      replica.changes.get(id) is some(:correct(made)) and made.value == value
+    }
+  }
+
+  shown = Set.of(given).keys()
+  prove every value in given { shown.has(value) }
+  prove every value in shown { given.has(value) }
+  shown
 }
 
 // The value that one change gives to a field, if that change has arrived and gives one.

@@ -12,8 +12,13 @@ pub type Replica {
       if is_about(action, subject) { @by_subject.get(subject) is some(ids) and ids.has(id) }
     }
   }
+  claim every subject, ids in @by_subject {
+    every id in ids {
+      @changes.get(id) is some(action) and is_about(action, subject)
+    }
+  }
 
-spec fn is_about(action: Action, subject: Id) -> Bool {
+pub spec fn is_about(action: Action, subject: Id) -> Bool {
   match action {
     :register(_) => false
     :same_person(first, second, _) => subject == first or subject == second
@@ -58,6 +63,10 @@ pub fn Replica.add(edit self, change: Change) {
 
 // The ids of the changes that are about this registration or claim, in the order that they arrived.
 pub fn Replica.changes_about(self, subject: Id) -> [Id] {
+  claim every id: Id {
+    result.has(id) == (@changes.get(id) is some(action) and is_about(action, subject))
+  }
+
   if @by_subject.get(subject) is some(ids) { ids } else { [] }
 }
 
