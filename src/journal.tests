@@ -26,3 +26,20 @@ test "a power cut anywhere in a write loses nothing that's saved before or after
   save([later])
   expect recover() == recovered + [later]
 }
+
+test "a disk that ends at any byte gives back just the whole records" (changes: List<Change>) {
+  var ends = List<Size>()
+  for change in changes {
+    save([change])
+    ends.push(Storage.contents().size)
+  }
+
+  for size in reverse 0..=Storage.contents().size {
+    Storage.truncate(0)
+    save(changes)
+    Storage.truncate(size)
+    whole = ends.filter(end => end <= size)
+    expect recover() == changes[..whole.size]
+    expect Storage.contents().size == (whole.last() else 0)
+  }
+}

@@ -1,0 +1,83 @@
+part of journal
+
+proof fn header_reads_back(change: Change) {
+  require fits_a_record(change)
+
+  claim record_of(change).size == 4 + bytes.written(change).size
+  claim size_at(record_of(change), 0) == bytes.written(change).size
+  claim record_of(change)[4..] == bytes.written(change)
+}
+
+proof fn records_split(changes: [Change], count: Int) {
+  require 0 <= count < changes.size
+
+  claim records_of(changes[..count + 1]) == records_of(changes[..count]) + record_of(changes[count])
+  claim records_of(changes) == records_of(changes[..count + 1]) + records_of(changes[count + 1..])
+
+  flat_map_join(changes[..count + 1], changes[count + 1..], record_of)
+}
+
+// What a reader finds at `end`, once it has passed `count` of the records.
+spec fn is_next(disk: [u8], saved: [Change], count: Int, end: Int) -> Bool {
+  require 0 <= count <= saved.size, end >= 0
+
+  start = end + header_size
+  if count == saved.size {
+    return disk.size < start or disk.size < start + size_at(disk, end)
+  }
+
+  size = bytes.written(saved[count]).size
+  start + size <= disk.size
+    and size_at(disk, end) == size
+    and bytes.spells(disk[start..start + size], saved[count])
+    and records_of(saved[..count + 1]).size == start + size
+}
+
+proof fn next_record(disk: [u8], saved: [Change], count: Int, end: Int) {
+  require holds(disk, saved), 0 <= count <= saved.size, end == records_of(saved[..count]).size
+
+  claim is_next(disk, saved, count, end)
+
+  if count < saved.size {
+    records_split(saved, count)
+    header_reads_back(saved[count])
+    prove disk[end..end + record_of(saved[count]).size] == record_of(saved[count])
+    prove disk[end + 4..end + record_of(saved[count]).size] == bytes.written(saved[count])
+  }
+}
+
+proof fn next_record_of_any(disk: [u8], count: Size, end: Size) {
+  claim every saved: List<Change> {
+    if holds(disk, saved) and count <= saved.size and end == records_of(saved[..count]).size {
+      is_next(disk, saved, count, end)
+    }
+  } by {
+    next_record(disk, saved, count, end)
+  }
+}
+
+proof fn cut_is_torn(batch: [Change], written: Int) {
+  require batch.all(fits_a_record), 0 <= written <= records_of(batch).size
+
+  claim holds(records_of(batch)[..written], batch[..count_within(batch, written)])
+
+  count = count_within(batch, written)
+  stops_at_the_cut(batch, written)
+  if count < batch.size {
+    records_split(batch, count)
+    header_reads_back(batch[count])
+    rest = record_of(batch[count])[..written - records_of(batch[..count]).size]
+    prove records_of(batch)[..written] == records_of(batch[..count]) + rest
+    prove is_torn(rest)
+  }
+}
+
+proof fn stops_at_the_cut(batch: [Change], written: Int) {
+  require written >= 0
+
+  claim records_of(batch[..count_within(batch, written)]).size <= written
+  claim count_within(batch, written) == batch.size
+    or written < records_of(batch[..count_within(batch, written) + 1]).size
+
+  if batch.size > 0 { stops_at_the_cut(batch[..batch.size - 1], written) }
+}
