@@ -5,8 +5,8 @@
 // nothing is remembered about peers, so a message can safely be lost, late or repeated.
 import ./changes { Action, Change, Correction, Field, Id, ShelterName }
 import ./details
-import ./journal
-import ./replica { Replica }
+import ./journal { PowerCut }
+import ./replica { Replica, was_retracted }
 import ./summary { Summary }
 
 pub const ticks_between_summaries = 5
@@ -40,6 +40,45 @@ pub type Node {
   pub readonly replica: Replica,
   pub readonly summary: Summary,
 }
+  claim every id: Id { @summary.has(id) == @replica.changes.has(id) }
+
+// A claim by this shelter about the pair, in either order, that hasn't been retracted.
+spec fn is_own_claim(changes: Map<Id, Action>, name: Str, id: Id, one: Id, another: Id) -> Bool {
+  id.shelter == name
+    and changes.get(id) is some(:same_person(first, second, _))
+    and ((first == one and second == another) or (first == another and second == one))
+    and not was_retracted(changes, id)
+}
+
+// The requests that a shelter which holds these changes has to accept. NOTES.md lists the others.
+spec fn is_valid(changes: Map<Id, Action>, name: Str, request: Request) -> Bool {
+  match request {
+    :register(given) => any detail in given { not detail.1.is_blank() }
+    :same_person(first, second, _) => changes.get(first) is some(:register(_))
+      and changes.get(second) is some(:register(_))
+      and first != second
+      and not any id: Id { is_own_claim(changes, name, id, first, second) }
+    :retract(id) =>
+      changes.get(id) is some(:same_person(_, _, _)) and not was_retracted(changes, id)
+    :correct(record, _, _) => changes.get(record) is some(:register(_))
+  }
+}
+
+// The action says what staff asked for. A correction replaces just the values that were on show.
+spec fn is_as_asked(changes: Map<Id, Action>, request: Request, action: Action) -> Bool {
+  match request {
+    :register(given) => action == :register(given)
+    :same_person(first, second, reason) => action == :same_person(first, second, reason)
+    :retract(id) => action == :retract(id)
+    :correct(record, field, value) => action is :correct(made)
+      and made.record == record
+      and made.field == field
+      and made.value == value
+      and every id: Id {
+        made.replaces.has(id) == details.is_current(changes, id, record, field)
+      }
+  }
+}
 
 // Starts from whatever the disk holds. The next serial comes from there too, so none is used twice.
 pub fn Node.start(name: ShelterName, peers: [ShelterName]) -> Node {
@@ -50,6 +89,34 @@ pub fn Node.start(name: ShelterName, peers: [ShelterName]) -> Node {
 
 // Makes a change, with no need for the network, and returns its id.
 pub fn Node.submit(edit self, request: Request) -> Id {
+  // It refuses exactly the requests that aren't valid. Any other only fails if its save does.
+  claim (fails Refusal(_)) == not is_valid(old @replica.changes, @name, request)
+  claim if fails PowerCut(_) { journal.save failed _ }
+  claim if fails { identical(self, old self) }
+
+  // All that it saves is the change that was asked for, under an id of its own that it doesn't
+  // hold.
+  claim journal.save.calls.size <= 1
+  claim before journal.save(saved) {
+    saved is [change]
+      and is_valid(old @replica.changes, old @name, request)
+      and is_as_asked(old @replica.changes, request, change.action)
+      and change.id.shelter == old @name
+      and not (old @replica.changes).has(change.id)
+  }
+
+  // It then holds that change too.
+  claim if succeeds {
+    @replica.changes.get(result) is some(action)
+      and is_as_asked(old @replica.changes, request, action)
+  }
+
+  claim if succeeds {
+    every id: Id {
+      id == result or @replica.changes.get(id) == (old @replica.changes).get(id)
+    }
+  }
+
   // Staff are only told of a change once it's on the disk.
   claim if succeeds {
     any journal.save(saved) returned _ { saved.any(change => change.id == result) }
@@ -104,6 +171,9 @@ fn Node.remember(edit self, change: Change) {
 
 // Judges a request by what this shelter knows now.
 fn Node.action_for(self, request: Request) -> Action {
+  claim succeeds == is_valid(@replica.changes, @name, request)
+  claim if succeeds { is_as_asked(@replica.changes, request, result) }
+
   match request {
     :register(given) => {
       if given.all(detail => detail.1.is_blank()) { fail Refusal.no_details }
@@ -139,6 +209,12 @@ fn Node.check_registered(self, record: Id) {
 // This shelter's standing claim about a pair. A second would outlast a retraction of the first, to
 // the surprise of staff who had only asked again after a crash.
 fn Node.own_claim(self, first: Id, second: Id) -> Id? {
+  proved require first != second
+  claim if result is some(id) { is_own_claim(@replica.changes, @name, id, first, second) }
+  claim every id: Id {
+    if is_own_claim(@replica.changes, @name, id, first, second) { result is not none }
+  }
+
   @replica.changes_about(first).first_where(id => {
     id.shelter == @name
       and @replica.changes[id].subjects().has(second)
