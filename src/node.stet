@@ -41,6 +41,11 @@ pub type Node {
   pub readonly summary: Summary,
 }
   claim every id: Id { @summary.has(id) == @replica.changes.has(id) }
+  // A node never drops or alters a change, so a retraction is final.
+  claim every method {
+    @name == old @name
+      and every id, action in old @replica.changes { @replica.changes.get(id) == action }
+  }
 
 // A claim by this shelter about the pair, in either order, that hasn't been retracted.
 spec fn is_own_claim(changes: Map<Id, Action>, name: Str, id: Id, one: Id, another: Id) -> Bool {
@@ -140,7 +145,41 @@ pub fn Node.tick(self, now: Size) {
   Radio.send(@peers[now / ticks_between_summaries % @peers.size], :summary(@summary))
 }
 
+spec fn is_answer(changes: Map<Id, Action>, theirs: Summary, sent: [Change]) -> Bool {
+  (every change in sent {
+    changes.get(change.id) == change.action and not theirs.has(change.id)
+  })
+    and (sent.size == changes_per_message
+      or every id, action in changes { theirs.has(id) or sent.has(Change { id, action }) })
+}
+
 pub fn Node.receive(edit self, from: Str, message: Message) {
+  // It keeps every change that arrives, of whatever kind, unless the power is cut.
+  claim if succeeds and message is :changes(arrived) {
+    every change in arrived { @replica.changes.has(change.id) }
+  }
+
+  claim if fails { journal.save failed _ }
+
+  // All that it gains is what arrived, unaltered.
+  claim every id, action in @replica.changes {
+    (old @replica.changes).has(id)
+      or (message is :changes(arrived) and arrived.has(Change { id, action }))
+  }
+
+  // It answers a summary with changes that it holds and the peer lacks, unaltered. It only leaves
+  // any out if the message is full.
+  claim before Radio.send(to, answer) {
+    to == from
+      and message is :summary(theirs)
+      and answer is :changes(sent)
+      and is_answer(old @replica.changes, theirs, sent)
+  }
+
+  claim if message is :summary(theirs) and any id, _ in @replica.changes { not theirs.has(id) } {
+    Radio.send called
+  }
+
   match message {
     :summary(theirs) => {
       missing = @summary.missing_from(theirs, changes_per_message)
@@ -158,6 +197,14 @@ fn Node.keep(edit self, changes: [Change]) {
   // A node holds nothing that a crash could take back.
   claim before Node.remember(_, change) {
     any journal.save(saved) returned _ { saved.has(change) }
+  }
+
+  claim if succeeds {
+    every change in changes { @replica.changes.has(change.id) }
+  }
+
+  claim every id, action in @replica.changes {
+    (old @replica.changes).has(id) or changes.has(Change { id, action })
   }
 
   journal.save(changes)
