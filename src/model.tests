@@ -10,7 +10,8 @@ import ./lookup
 import ./network { Conditions, Delays }
 import ./node { Refusal, Request }
 import ./replica { Replica }
-import ./simulation { ShelterIsDown, Simulation }
+import ./shelter { ShelterIsDown }
+import ./simulation { Simulation }
 
 const names: List<ShelterName> = ["a", "b", "c", "d"]
 const fields: List<Field> = [:name, :phone]
@@ -117,7 +118,7 @@ fn World.take_step(edit self, number: Int) {
     :restart => for each in names {
       if each == name or @simulation.node(each) is none { @simulation.restart(each) }
     }
-    :partition => @simulation.network.partition([@rng.sample(names, @rng.below(3))])
+    :partition => @simulation.partition([@rng.sample(names, @rng.below(3))])
     :wait => @simulation.wait(@rng.below(12))
   }
 }
@@ -194,14 +195,14 @@ fn lookups(replica: Replica) -> List<Text> {
 test "every rule holds through a long run of faults" (seed: u32, repeat: Percent, longest: u8) {
   var world = World { simulation: Simulation.new(names, seed), rng: random.new(seed) }
   delays = Delays { shortest: 1, longest: u32(longest) + 1 }
-  world.simulation.network.conditions = Conditions { loss: world.rng.below(70), repeat, delays }
+  world.simulation.set_conditions(Conditions { loss: world.rng.below(70), repeat, delays })
   world.simulation.crash_chance = world.rng.below(5)
   for number in 0..200 {
     world.take_step(number)
     world.check()
   }
 
-  world.simulation.network.partition([])
+  world.simulation.partition([])
   for name in names {
     world.simulation.crash(name)
     world.simulation.restart(name)

@@ -6,7 +6,8 @@ import ./lookup
 import ./node { Refusal, Request }
 import ./replica { Replica }
 import ./script { Command, Mistake, StaffCommand }
-import ./simulation { ShelterIsDown, Simulation }
+import ./shelter { ShelterIsDown }
+import ./simulation { Simulation }
 
 pub data NotSettled { ticks: Int }
 
@@ -34,10 +35,10 @@ fn run(edit simulation: Simulation, command: Command) -> List<Text> {
     :staff(name, asked) =>
       return answer_staff(edit simulation, name, asked).map(line => "{name}: {line}")
     :network(conditions, crash_chance) => {
-      simulation.network.conditions = conditions
+      simulation.set_conditions(conditions)
       simulation.crash_chance = crash_chance
     }
-    :partition(parts) => simulation.network.partition(parts)
+    :partition(parts) => simulation.partition(parts)
     :crash(name) => simulation.crash(name)
     :crash_in_save(name, kept) => simulation.crash_in_next_save(name, kept)
     :restart(name) => {

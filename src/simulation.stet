@@ -2,34 +2,20 @@
 // decides everything that's random, so a run can be repeated exactly.
 import random
 import ./changes { Id, ShelterName }
-import ./disk { Percent, SimulatedDisk }
-import ./journal { PowerCut, Storage }
-import ./network { Envelope, Network }
-import ./node { Message, Node, Radio, Refusal, Request }
+import ./disk { Percent }
+import ./journal { PowerCut }
+import ./network { Conditions, Network }
+import ./node { Node, Refusal, Request }
+import ./shelter { Event, Shelter, ShelterIsDown, Transmitter }
 
 const longest_random_outage = 10  // In ticks.
 
-type Power = up(Node) | down | down_until(tick: Int)
-type Shelter { disk: SimulatedDisk, power: Power }
-
-type Event = request(Request) | arrival(Envelope) | tick(now: Size)
-
-pub data ShelterIsDown {}
-
 pub type Simulation {
-  pub network: Network,
+  pub readonly network: Network,  // Only the nodes can post to it.
   pub crash_chance: Percent = 0,  // For each shelter at each tick. It restarts by itself.
   pub readonly crash_count: Size = 0,
   shelters: Map<ShelterName, Shelter> = Map(),
   rng: random.Rng,
-}
-
-type Transmitter { from: Text, sent: List<Envelope> = [] }
-
-Transmitter is Radio {
-  fn send(edit self, to: Str, message: Message) {
-    @sent.push(Envelope { from: @from, to, message })
-  }
 }
 
 pub fn Simulation.new(names: [ShelterName], seed: Int) -> Simulation {
@@ -38,10 +24,7 @@ pub fn Simulation.new(names: [ShelterName], seed: Int) -> Simulation {
     rng: random.stream(seed, 1),
   }
 
-  for name in names {
-    simulation.shelters[name] = Shelter { disk: SimulatedDisk.new(), power: :down }
-  }
-
+  for name in names { simulation.shelters[name] = Shelter.new(name) }
   for name in names { simulation.restart(name) }
   simulation
 }
@@ -57,27 +40,29 @@ pub fn Simulation.submit(edit self, name: Str, request: Request) -> Id {
   @handle(name, :request(request)) else panic("a request that succeeds has an id")
 }
 
-// The shelter loses all that isn't on its disk, and stays down until it's restarted.
-pub fn Simulation.crash(edit self, name: ShelterName) {
+pub fn Simulation.set_conditions(edit self, conditions: Conditions) {
+  @network.conditions = conditions
+}
+
+pub fn Simulation.partition(edit self, parts: [List<ShelterName>]) { @network.partition(parts) }
+
+// The shelter loses all that isn't on its disk. It stays down until that tick, or a restart.
+pub fn Simulation.crash(edit self, name: ShelterName, back_at: Int? = none) {
   edit shelter = @shelters[name]
   if shelter.power is :up(_) { @crash_count += 1 }
-  shelter.power = :down
-  shelter.disk.cancel_power_cut()
+  shelter.crash(back_at)
 }
 
 // The shelter will crash in its next save, with this share of the bytes written.
 pub fn Simulation.crash_in_next_save(edit self, name: ShelterName, kept: Percent) {
-  @shelters[name].disk.cut_power_in_next_write(kept)
+  @shelters[name].crash_in_next_save(kept)
 }
 
 pub fn Simulation.restart(edit self, name: ShelterName) {
   // Each shelter begins with the one after it, so they don't all ask the same peer at once.
   names = @names()
   at = names.find(name) else panic("only a known shelter is restarted")
-  peers = names[at + 1..] + names[..at]
-
-  edit shelter = @shelters[name]
-  with Storage = edit shelter.disk { shelter.power = :up(Node.start(name, peers)) }
+  @shelters[name].start(names[at + 1..] + names[..at])
 }
 
 pub fn Simulation.wait(edit self, ticks: Int) {
@@ -125,8 +110,8 @@ fn Simulation.tick(edit self, crash_chance: Percent) {
   for name in @names() { @notify(name, :tick(now)) }
 
   for name in crashing {
-    @crash(name)
-    @shelters[name].power = :down_until(now + @rng.between(1, longest_random_outage))
+    back_at = now + @rng.between(1, longest_random_outage)
+    @crash(name, back_at)
   }
 }
 
@@ -141,25 +126,16 @@ fn Simulation.notify(edit self, name: Str, event: Event) {
 }
 
 fn Simulation.handle(edit self, name: Str, event: Event) -> Id? {
-  var transmitter = Transmitter { from: name }, made: Id? = none, lost_power = false
-  edit shelter = @shelters[name]
-  :up(node) = edit shelter.power else fail ShelterIsDown {}
-  with Storage = edit shelter.disk, Radio = edit transmitter {
-    {
-      match event {
-        :request(request) => made = node.submit(request)
-        :arrival(envelope) => node.receive(envelope.from, envelope.message)
-        :tick(now) => node.tick(now)
-      }
-    } catch PowerCut(_) {
-      lost_power = true
-    }
+  var transmitter = Transmitter { from: name }, lost_power = false
+  made = @shelters[name].handle(event, edit transmitter) catch PowerCut(_) {
+    lost_power = true
+    none
   }
 
   // What a node sent before it lost power is already on its way.
   for envelope in take transmitter.sent { @network.post(envelope) }
   if lost_power {
-    @crash(name)
+    @crash_count += 1
     fail PowerCut {}
   }
 

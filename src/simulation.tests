@@ -21,13 +21,13 @@ fn two_registrations() -> Simulation {
 
 test "a claim that arrives long after its retraction doesn't come back, even across a restart" {
   var simulation = two_registrations()
-  simulation.network.conditions = Conditions {
+  simulation.set_conditions(Conditions {
     repeat: 100,
     delays: Delays { shortest: 200, longest: 200 },
-  }
+  })
 
   made = simulation.submit("a", :same_person(id("a-1"), id("b-1"), ""))
-  simulation.network.conditions = Conditions {}
+  simulation.set_conditions(Conditions {})
   _ = simulation.submit("a", :retract(made))
 
   for _ in 0..250 {
@@ -40,13 +40,13 @@ test "a claim that arrives long after its retraction doesn't come back, even acr
 
 test "a change spreads through a peer after its author is gone" {
   var simulation = two_registrations()
-  simulation.network.partition([["c"]])
+  simulation.partition([["c"]])
   _ = simulation.submit("a", :same_person(id("a-1"), id("b-1"), ""))
   expect simulation.settle(max_ticks)
   expect simulation.group_count("c") == 2
 
   simulation.crash("a")
-  simulation.network.partition([])
+  simulation.partition([])
   expect simulation.settle(max_ticks)
   expect simulation.group_count("c") == 1
   expect simulation.submit("a", register("Bo")) fails ShelterIsDown {}
@@ -66,11 +66,11 @@ test "a change that was saved but never announced still spreads, and keeps its i
 
 test "shelters catch up while they keep crashing" (seed: u32) {
   var simulation = Simulation.new(["a", "b", "c"], seed)
-  simulation.network.conditions = Conditions { loss: 100 }
+  simulation.set_conditions(Conditions { loss: 100 })
   for name in ["a", "b", "c"] { _ = simulation.submit(name, register("Ana")) }
   expect not simulation.settle(50)
 
-  simulation.network.conditions = Conditions { loss: 20 }
+  simulation.set_conditions(Conditions { loss: 20 })
   simulation.crash_chance = 5
   simulation.wait(1000)
   expect simulation.crash_count > 0
