@@ -3,7 +3,7 @@ import ./journal { PowerCut, Storage }
 
 pub type Percent = Int where 0 <= it <= 100
 
-pub type SimulatedDisk { saved: List<u8> = [], next_write_stops_at: Percent? = none }
+pub type SimulatedDisk { pub readonly saved: List<u8> = [], next_write_stops_at: Percent? = none }
 
 pub fn SimulatedDisk.new() -> SimulatedDisk { SimulatedDisk {} }
 

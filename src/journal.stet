@@ -1,7 +1,7 @@
 // A shelter's changes on its disk, which is all that survives a crash. Each record is a size
 // followed by one change.
 import bytes
-import ./changes { Change }
+import ./changes { Action, Change, Id }
 
 part proofs/journal
 
@@ -18,6 +18,8 @@ pub port Storage {
 const header_size = 4
 
 spec fn record_of(change: Change) -> List<u8> {
+  opaque
+
   body = bytes.written(change)
   size = body.size
   [u8.wrap(size), u8.wrap(size >> 8), u8.wrap(size >> 16), u8.wrap(size >> 24)] + body
@@ -26,6 +28,8 @@ spec fn record_of(change: Change) -> List<u8> {
 pub spec fn records_of(changes: [Change]) -> List<u8> { changes.flat_map(record_of) }
 
 pub spec fn fits_a_record(change: Change) -> Bool {
+  opaque
+
   bytes.spells(bytes.written(change), change) and bytes.written(change).size < 1 << 32
 }
 
@@ -43,9 +47,47 @@ spec fn is_torn(rest: [u8]) -> Bool {
 
 // The disk has a record of each of these changes, in order, and then at most a torn one.
 pub spec fn holds(disk: [u8], changes: [Change]) -> Bool {
+  opaque
+
   changes.all(fits_a_record)
     and records_of(changes).is_prefix_of(disk)
     and is_torn(disk[records_of(changes).size..])
+}
+
+// What an id names in a journal. The first record of it counts.
+pub spec fn action_in(changes: [Change], id: Id) -> Action? {
+  last = changes.last() else return none
+  action_in(changes[..changes.size - 1], id) else if last.id == id { last.action } else { none }
+}
+
+pub proof fn records_join(earlier: [Change], later: [Change]) {
+  claim records_of(earlier + later) == records_of(earlier) + records_of(later)
+
+  flat_map_join(earlier, later, record_of)
+}
+
+pub proof fn whole_records_hold(changes: [Change]) {
+  claim holds(records_of(changes), changes) == changes.all(fits_a_record)
+}
+
+pub proof fn held_changes_fit(disk: [u8], changes: [Change]) {
+  claim if holds(disk, changes) { changes.all(fits_a_record) and changes.size <= disk.size }
+
+  records_are_not_empty(changes)
+}
+
+pub proof fn actions_join(earlier: [Change], later: [Change]) {
+  claim every id: Id {
+    action_in(earlier + later, id) == (action_in(earlier, id) else action_in(later, id))
+  }
+}
+
+pub proof fn action_has_a_record(changes: [Change]) {
+  claim every id: Id {
+    if action_in(changes, id) is some(action) { changes.has(Change { id, action }) }
+  }
+
+  claim every change in changes { action_in(changes, change.id) is not none }
 }
 
 // How many of these changes have whole records, once this many bytes have been written.

@@ -39,7 +39,11 @@ pub type Node {
   peers: List<ShelterName>,
   pub readonly replica: Replica,
   pub readonly summary: Summary,
+  // For proofs: the changes that it has recovered or saved, and those of its latest try at saving.
+  pub readonly saved: ProofOnly<List<Change>> = proof_only([]),
+  pub readonly last_batch: ProofOnly<List<Change>> = proof_only([]),
 }
+  claim every id: Id { @replica.changes.get(id) == journal.action_in(@saved, id) }
   claim every id: Id { @summary.has(id) == @replica.changes.has(id) }
   // A node never drops or alters a change, so a retraction is final.
   claim every method {
@@ -70,7 +74,7 @@ spec fn is_valid(changes: Map<Id, Action>, name: Str, request: Request) -> Bool 
 }
 
 // The action says what staff asked for. A correction replaces just the values that were on show.
-spec fn is_as_asked(changes: Map<Id, Action>, request: Request, action: Action) -> Bool {
+pub spec fn is_as_asked(changes: Map<Id, Action>, request: Request, action: Action) -> Bool {
   match request {
     :register(given) => action == :register(given)
     :same_person(first, second, reason) => action == :same_person(first, second, reason)
@@ -87,17 +91,28 @@ spec fn is_as_asked(changes: Map<Id, Action>, request: Request, action: Action) 
 
 // Starts from whatever the disk holds. The next serial comes from there too, so none is used twice.
 pub fn Node.start(name: ShelterName, peers: [ShelterName]) -> Node {
+  claim result.name == name
+  claim any journal.recover() returned recovered { result.saved == recovered }
+
   var node = Node { name, peers, replica: Replica.new(), summary: Summary.new() }
-  for change in journal.recover() { node.remember(change) }
+  recovered = journal.recover()
+  for at, change in recovered {
+    invariant node.name == name, node.saved == recovered[..at]
+
+    node.remember(change)
+  }
+
   node
 }
 
 // Makes a change, with no need for the network, and returns its id.
 pub fn Node.submit(edit self, request: Request) -> Id {
+  claim @saved == if succeeds { old @saved + @last_batch } else { old @saved }
+
   // It refuses exactly the requests that aren't valid. Any other only fails if its save does.
   claim (fails Refusal(_)) == not is_valid(old @replica.changes, @name, request)
   claim if fails PowerCut(_) { journal.save failed _ }
-  claim if fails { identical(self, old self) }
+  claim if fails { identical(@replica, old @replica) }
 
   // All that it saves is the change that was asked for, under an id of its own that it doesn't
   // hold.
@@ -111,6 +126,10 @@ pub fn Node.submit(edit self, request: Request) -> Id {
   }
 
   // It then holds that change too.
+  claim if succeeds {
+    result.shelter == @name and not (old @replica.changes).has(result)
+  }
+
   claim if succeeds {
     @replica.changes.get(result) is some(action)
       and is_as_asked(old @replica.changes, request, action)
@@ -154,6 +173,8 @@ spec fn is_answer(changes: Map<Id, Action>, theirs: Summary, sent: [Change]) -> 
 }
 
 pub fn Node.receive(edit self, from: Str, message: Message) {
+  claim @saved == old @saved or (succeeds and @saved == old @saved + @last_batch)
+
   // It keeps every change that arrives, of whatever kind, unless the power is cut.
   claim if succeeds and message is :changes(arrived) {
     every change in arrived { @replica.changes.has(change.id) }
@@ -207,13 +228,24 @@ fn Node.keep(edit self, changes: [Change]) {
     (old @replica.changes).has(id) or changes.has(Change { id, action })
   }
 
+  claim @last_batch == changes
+  claim if fails { identical(@replica, old @replica) }
+  claim @saved == if succeeds { old @saved + changes } else { old @saved }
+
+  @last_batch = proof_only(changes)
   journal.save(changes)
-  for change in changes { @remember(change) }
+  for at, change in changes {
+    invariant @saved == old @saved + changes[..at]
+    invariant every i in 0..at { @replica.changes.has(changes[i].id) }
+
+    @remember(change)
+  }
 }
 
 fn Node.remember(edit self, change: Change) {
   @replica.add(change)
   @summary.add(change.id)
+  @saved = proof_only(@saved + [change])
 }
 
 // Judges a request by what this shelter knows now.

@@ -81,3 +81,5 @@ proof fn stops_at_the_cut(batch: [Change], written: Int) {
 
   if batch.size > 0 { stops_at_the_cut(batch[..batch.size - 1], written) }
 }
+
+proof fn records_are_not_empty(changes: [Change]) { claim changes.size <= records_of(changes).size }
