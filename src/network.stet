@@ -1,8 +1,8 @@
 // A simulated network, which loses, delays and repeats messages, and can be cut into parts.
 import random
-import ./changes { ShelterName }
+import ./changes { Change, ShelterName }
 import ./disk { Percent }
-import ./node { Message }
+import ./node { Message, carries }
 
 pub type Delay = u32 where it >= 1
 
@@ -29,10 +29,23 @@ pub type Network {
   parts: Map<Text, Int> = Map(),
 }
 
-pub fn Network.new(rng: random.Rng) -> Network { Network { rng } }
+// Some message that's on its way has this change in it.
+pub spec fn Network.is_carrying(self, change: Change) -> Bool {
+  any _, due in @by_arrival {
+    any envelope in due { carries(envelope.message, change) }
+  }
+}
+
+pub fn Network.new(rng: random.Rng) -> Network {
+  claim every change: Change { not result.is_carrying(change) }
+
+  Network { rng }
+}
 
 // Cuts the network into these parts, and one more for any shelters that aren't listed.
 pub fn Network.partition(edit self, parts: [List<ShelterName>]) {
+  claim every change: Change { @is_carrying(change) == (old self).is_carrying(change) }
+
   @parts.clear()
   for number, part in parts {
     for name in part { @parts[name] = number }
@@ -44,6 +57,12 @@ pub fn Network.connects(self, one: Str, another: Str) -> Bool {
 }
 
 pub fn Network.post(edit self, take envelope: Envelope) {
+  claim every change: Change {
+    if @is_carrying(change) {
+      (old self).is_carrying(change) or carries(envelope.message, change)
+    }
+  }
+
   @traffic.sent += 1
   if @rng.below(100) < @conditions.repeat {
     @traffic.repeated += 1
@@ -54,6 +73,12 @@ pub fn Network.post(edit self, take envelope: Envelope) {
 }
 
 fn Network.carry(edit self, take envelope: Envelope) {
+  claim every change: Change {
+    if @is_carrying(change) {
+      (old self).is_carrying(change) or carries(envelope.message, change)
+    }
+  }
+
   if not @connects(envelope.from, envelope.to) or @rng.below(100) < @conditions.loss {
     @traffic.lost += 1
     return
@@ -65,6 +90,13 @@ fn Network.carry(edit self, take envelope: Envelope) {
 
 // Moves on one tick, and returns the messages that arrive. One that's cut off on its way is lost.
 pub fn Network.advance(edit self) -> List<Envelope> {
+  // It never makes up or alters a change.
+  claim every change: Change {
+    if @is_carrying(change) or any envelope in result { carries(envelope.message, change) } {
+      (old self).is_carrying(change)
+    }
+  }
+
   @now += 1
   var due = @by_arrival.swap_remove(@now) else return []
   @traffic.lost += due.count(envelope => not @connects(envelope.from, envelope.to))

@@ -14,6 +14,10 @@ const changes_per_message = 500
 
 pub type Message = summary(Summary) | changes(List<Change>)
 
+pub spec fn carries(message: Message, change: Change) -> Bool {
+  message is :changes(changes) and changes.has(change)
+}
+
 pub port Radio {
   send(to: Str, message: Message)
 }

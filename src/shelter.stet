@@ -3,7 +3,7 @@ import ./changes { Action, Change, Id, ShelterName }
 import ./disk { Percent, SimulatedDisk }
 import ./journal { PowerCut, Storage }
 import ./network { Envelope }
-import ./node { Message, Node, Radio, Refusal, Request, is_as_asked }
+import ./node { Message, Node, Radio, Refusal, Request, carries, is_as_asked }
 
 pub type Power = up(Node) | down | down_until(tick: Int)
 
@@ -40,13 +40,17 @@ pub spec fn Shelter.keeps_all_of(self, earlier: Shelter) -> Bool {
 
 pub type Event = request(Request) | arrival(Envelope) | tick(now: Size)
 
-pub spec fn changes_in(event: Event) -> [Change] {
-  if event is :arrival(envelope) and envelope.message is :changes(changes) { changes } else { [] }
+pub spec fn brings(event: Event, change: Change) -> Bool {
+  event is :arrival(envelope) and carries(envelope.message, change)
 }
 
 pub data ShelterIsDown {}
 
 pub data Transmitter { from: Text, sent: List<Envelope> = [] }
+
+pub spec fn Transmitter.has_sent(self, change: Change) -> Bool {
+  any envelope in @sent { carries(envelope.message, change) }
+}
 
 Transmitter is Radio {
   fn send(edit self, to: Str, message: Message) {
@@ -108,8 +112,22 @@ pub fn Shelter.handle(edit self, event: Event, edit transmitter: Transmitter) ->
   }
 
   // So is each change that has arrived, unless the shelter was down or lost power.
-  claim if succeeds {
-    every change in changes_in(event) { @on_disk(change.id) is not none }
+  claim every change: Change {
+    if succeeds and brings(event, change) { @on_disk(change.id) is not none }
+  }
+
+  // The disk gains nothing but what arrived, and the shelter's own changes.
+  claim every id: Id {
+    if (old self).on_disk(id) is none and @on_disk(id) is some(action) {
+      id.shelter == @name or brings(event, Change { id, action })
+    }
+  }
+
+  // A peer is only sent what's on the disk.
+  claim every change: Change {
+    if transmitter.has_sent(change) {
+      (old transmitter).has_sent(change) or @on_disk(change.id) == change.action
+    }
   }
 
   :up(node) = edit @power else fail ShelterIsDown {}
@@ -120,6 +138,7 @@ pub fn Shelter.handle(edit self, event: Event, edit transmitter: Transmitter) ->
     proof journal.power_cut_loses_nothing(@saved, node.last_batch, written)
     spec kept = node.last_batch[..journal.count_within(node.last_batch, written)]
     proof journal.actions_join(@saved, kept)
+    proof journal.action_has_a_record(kept)
     @saved = proof_only(@saved + kept)
     @power = :down
     fail PowerCut {}
@@ -127,6 +146,7 @@ pub fn Shelter.handle(edit self, event: Event, edit transmitter: Transmitter) ->
 
   proof journal.records_join(@saved, node.last_batch)
   proof journal.actions_join(@saved, node.last_batch)
+  proof journal.action_has_a_record(node.last_batch)
   proof journal.whole_records_hold(node.saved)
   @saved = node.saved
   made
@@ -139,6 +159,16 @@ fn run_node(
   event: Event,
 ) -> Id? {
   claim node.name == old node.name
+  claim if fails PowerCut(_) or node.saved != old node.saved {
+    every change in node.last_batch { change.id.shelter == node.name or brings(event, change) }
+  }
+
+  claim every change: Change {
+    if transmitter.has_sent(change) {
+      (old transmitter).has_sent(change) or node.replica.changes.get(change.id) == change.action
+    }
+  }
+
   claim if fails PowerCut(_) {
     node.last_batch.all(journal.fits_a_record)
       and 0 <= disk.saved.size - old disk.saved.size <= journal.records_of(node.last_batch).size
