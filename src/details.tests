@@ -48,4 +48,5 @@ test "a search ignores case, accents and word order, and finds earlier names" {
   expect search(replica, "GARCIA jose") == [id("a-1"), id("b-1")]
   expect search(replica, "garsia") == [id("a-1")]
   expect search(replica, "ana").is_empty()
+  expect search(replica, "jose silva").is_empty()
 }

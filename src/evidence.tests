@@ -21,18 +21,21 @@ test "a group's claims are listed with their standing, and another group's aren'
 }
 
 test "a claim is called the only link exactly when retracting it splits the group" (
-  pairs: List<(Member, Member)>,
+  pairs: List<(Member, Member, Bool)>,
 ) {
   var changes = List<Change>()
-  for at, (first, second) in pairs {
+  for at, (first, second, is_retracted) in pairs {
     changes.push(same_person("a-{at + 1}", "r-{first}", "r-{second}"))
+    if is_retracted { changes.push(retraction("b-{at + 1}", "a-{at + 1}")) }
   }
 
   replica = replica_of(changes)
   group = group_of(replica, id("r-1"))
   claims = claims_about(replica, group)
-  expect claims.size == pairs.count(pair => group.members.has(id("r-{pair.0}")))
+  expect claims.size
+    == pairs.count(pair => [pair.0, pair.1].any(end => group.members.has(id("r-{end}"))))
   for made in claims {
+    expect (made.status is :retracted(_)) == pairs[made.id.serial - 1].2
     afterward = group_of(replica_of(changes + [retraction("z-1", "{made.id}")]), id("r-1"))
     expect (made.status is :only_link) == (afterward.members != group.members)
   }

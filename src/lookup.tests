@@ -38,6 +38,28 @@ test "a lookup shows the whole group and its claims, in any order of arrival" (s
     == [`group a-1: a-1 "Ana", b-1 "Hanna", d-1 (not received yet)`, "group c-1: c-1 (no name)"]
 }
 
+test "a name that matches several groups shows each of them once" {
+  replica = replica_of([
+    registration("c-1", "Ana"),
+    registration("b-1", "Ana"),
+    registration("a-1", "Ana"),
+    registration("a-2", "Bo"),
+    same_person("c-2", "c-1", "a-1"),
+  ])
+  expect find(replica, "ana").filter(line => line.starts_with("group"))
+    == ["group a-1, 2 registrations", "group b-1, 1 registration"]
+  expect find(replica, "c-2") == [`nobody matches "c-2"`]  // That's a claim's id.
+}
+
+test "clearing a detail doesn't hide a value that another shelter gave it meanwhile" {
+  replica = replica_of([
+    registration("a-1", "Ana"),
+    correction("a-2", "a-1", :phone, "", []),
+    correction("b-1", "a-1", :phone, "555", []),
+  ])
+  expect find(replica, "a-1")[1] == `  a-1: name "Ana", phone "" or "555" (in conflict)`
+}
+
 test "an empty answer says so" {
   expect list_groups(Replica.new()) == ["no registrations"]
   expect find(Replica.new(), "a-1") == [`nobody matches "a-1"`]
@@ -45,4 +67,10 @@ test "an empty answer says so" {
 
 test "a name can't forge a line" {
   expect list_groups(replica_of([registration("a-1", "A\nB")])) == [`group a-1: a-1 "A�B"`]
+}
+
+test "nor can a claim's reason" {
+  made = Change { id: id("a-2"), action: :same_person(id("a-1"), id("b-1"), "A\nB") }
+  expect find(replica_of([registration("a-1", "Ana"), made]), "a-1").last()
+    == `    a-2: a-1 = b-1 "A�B" (the only link)`
 }

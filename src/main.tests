@@ -71,6 +71,26 @@ test "the status shows a shelter that's down" with scenarios {
   })
 }
 
+test "the status tells different groups apart, even if there are as many of them" with scenarios {
+  with_tool(() => {
+    result = run_lines([
+      "shelters a b",
+      "a: register name=Ana",
+      "a: register name=Bo",
+      "a: register name=Cy",
+      "settle",
+      "a: claim a-1 a-3",
+      "b: claim a-2 a-3",
+      "status",
+    ])
+    expect result.stdout.lines().last_items(3) == [
+      "a: 4 changes, 2 groups",
+      "b: 4 changes, 2 groups",
+      "the running shelters show different groups",
+    ]
+  })
+}
+
 fn failure(exit_code: u8, message: Str) -> CommandResult {
   CommandResult { exit_code, stderr: "evacuees: {message}\n" }
 }
