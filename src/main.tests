@@ -91,6 +91,14 @@ test "the status tells different groups apart, even if there are as many of them
   })
 }
 
+test "a crash or a restart cancels a power cut that hasn't happened yet" with scenarios {
+  with_tool(() => {
+    before = each("crash a", "# It's still running.")
+    lines = ["shelters a", "crash a saving", before, "restart a", "a: register name=Ana"]
+    expect run_lines(lines) == CommandResult { stdout: "a: registered a-1\n" }
+  })
+}
+
 fn failure(exit_code: u8, message: Str) -> CommandResult {
   CommandResult { exit_code, stderr: "evacuees: {message}\n" }
 }

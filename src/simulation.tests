@@ -1,5 +1,6 @@
 import ./groups
 import ./network { Conditions, Delays }
+import ./node { ticks_between_summaries }
 import ./samples { id }
 
 const max_ticks = 10_000
@@ -50,6 +51,19 @@ test "a change spreads through a peer after its author is gone" {
   expect simulation.settle(max_ticks)
   expect simulation.group_count("c") == 1
   expect simulation.submit("a", register("Bo")) fails ShelterIsDown {}
+}
+
+test "any two shelters catch up by themselves, however many others are out of reach" {
+  names = List.filled_by(each(2..=11), at => ShelterName("s{at}"))
+  for other in names[1..] {
+    var simulation = Simulation.new(names, 1)
+    simulation.partition([["s0"]])
+    for name in [names[0], other] { _ = simulation.submit(name, register("Ana")) }
+
+    simulation.partition([["s0", other]])
+    simulation.wait(names.size * ticks_between_summaries + 2)
+    expect simulation.group_count("s0") == 2 and simulation.group_count(other) == 2
+  }
 }
 
 test "a change that was saved but never announced still spreads, and keeps its id" {
