@@ -4,7 +4,7 @@ import text_search
 import ./changes { Action, Field, Id }
 import ./replica { Replica }
 
-pub spec fn corrects(changes: Map<Id, Action>, id: Id, record: Id, field: Field) -> Bool {
+spec fn corrects(changes: Map<Id, Action>, id: Id, record: Id, field: Field) -> Bool {
   changes.get(id) is some(:correct(made)) and made.record == record and made.field == field
 }
 

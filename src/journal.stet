@@ -27,6 +27,7 @@ spec fn record_of(change: Change) -> List<u8> {
 
 pub spec fn records_of(changes: [Change]) -> List<u8> { changes.flat_map(record_of) }
 
+// It has bytes that read back as it, and their size fits in a header.
 pub spec fn fits_a_record(change: Change) -> Bool {
   opaque
 
@@ -60,36 +61,6 @@ pub spec fn action_in(changes: [Change], id: Id) -> Action? {
   action_in(changes[..changes.size - 1], id) else if last.id == id { last.action } else { none }
 }
 
-pub proof fn records_join(earlier: [Change], later: [Change]) {
-  claim records_of(earlier + later) == records_of(earlier) + records_of(later)
-
-  flat_map_join(earlier, later, record_of)
-}
-
-pub proof fn whole_records_hold(changes: [Change]) {
-  claim holds(records_of(changes), changes) == changes.all(fits_a_record)
-}
-
-pub proof fn held_changes_fit(disk: [u8], changes: [Change]) {
-  claim if holds(disk, changes) { changes.all(fits_a_record) and changes.size <= disk.size }
-
-  records_are_not_empty(changes)
-}
-
-pub proof fn actions_join(earlier: [Change], later: [Change]) {
-  claim every id: Id {
-    action_in(earlier + later, id) == (action_in(earlier, id) else action_in(later, id))
-  }
-}
-
-pub proof fn action_has_a_record(changes: [Change]) {
-  claim every id: Id {
-    if action_in(changes, id) is some(action) { changes.has(Change { id, action }) }
-  }
-
-  claim every change in changes { action_in(changes, change.id) is not none }
-}
-
 // How many of these changes have whole records, once this many bytes have been written.
 pub spec fn count_within(batch: [Change], written: Int) -> Int {
   claim 0 <= result <= batch.size
@@ -115,7 +86,8 @@ pub proof fn power_cut_loses_nothing(earlier: [Change], batch: [Change], written
 pub fn save(changes: [Change]) {
   claim if succeeds { Storage.append returned _ }
   claim Storage.append.calls.size <= 1
-  claim before Storage.append(added) { added == records_of(changes) and changes.all(fits_a_record) }
+  claim before Storage.append(added) { added == records_of(changes) }
+  claim changes.all(fits_a_record)
 
   Storage.append(encode(changes))
 }

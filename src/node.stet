@@ -49,6 +49,7 @@ pub type Node {
 }
   claim every id: Id { @replica.changes.get(id) == journal.action_in(@saved, id) }
   claim every id: Id { @summary.has(id) == @replica.changes.has(id) }
+
   // A node never drops or alters a change, so a retraction is final.
   claim every method {
     @name == old @name
@@ -111,15 +112,12 @@ pub fn Node.start(name: ShelterName, peers: [ShelterName]) -> Node {
 
 // Makes a change, with no need for the network, and returns its id.
 pub fn Node.submit(edit self, request: Request) -> Id {
-  claim @saved == if succeeds { old @saved + @last_batch } else { old @saved }
-
   // It refuses exactly the requests that aren't valid. Any other only fails if its save does.
   claim (fails Refusal(_)) == not is_valid(old @replica.changes, @name, request)
   claim if fails PowerCut(_) { journal.save failed _ }
   claim if fails { identical(@replica, old @replica) }
 
-  // All that it saves is the change that was asked for, under an id of its own that it doesn't
-  // hold.
+  // It only saves the change that was asked for, under an id of its own that it doesn't hold yet.
   claim journal.save.calls.size <= 1
   claim before journal.save(saved) {
     saved is [change]
@@ -131,11 +129,9 @@ pub fn Node.submit(edit self, request: Request) -> Id {
 
   // It then holds that change too.
   claim if succeeds {
-    result.shelter == @name and not (old @replica.changes).has(result)
-  }
-
-  claim if succeeds {
-    @replica.changes.get(result) is some(action)
+    result.shelter == @name
+      and not (old @replica.changes).has(result)
+      and @replica.changes.get(result) is some(action)
       and is_as_asked(old @replica.changes, request, action)
   }
 
@@ -155,6 +151,12 @@ pub fn Node.submit(edit self, request: Request) -> Id {
     any journal.save(saved) returned _ { message is :changes(sent) and sent == saved }
   }
 
+  // These describe its journal, for the proofs about its disk.
+  claim @saved == if succeeds { old @saved + @last_batch } else { old @saved }
+  claim if not fails Refusal(_) {
+    every change in @last_batch { journal.fits_a_record(change) and change.id.shelter == @name }
+  }
+
   id = Id { shelter: @name, serial: @summary.last_serial(@name) + 1 }
   change = Change { id, action: @action_for(request) }
   @keep([change])
@@ -168,6 +170,7 @@ pub fn Node.tick(self, now: Size) {
   Radio.send(@peers[now / ticks_between_summaries % @peers.size], :summary(@summary))
 }
 
+// What was sent is held here and missing there. It's all of that, or else a full message.
 spec fn is_answer(changes: Map<Id, Action>, theirs: Summary, sent: [Change]) -> Bool {
   (every change in sent {
     changes.get(change.id) == change.action and not theirs.has(change.id)
@@ -177,8 +180,6 @@ spec fn is_answer(changes: Map<Id, Action>, theirs: Summary, sent: [Change]) -> 
 }
 
 pub fn Node.receive(edit self, from: Str, message: Message) {
-  claim @saved == old @saved or (succeeds and @saved == old @saved + @last_batch)
-
   // It keeps every change that arrives, of whatever kind, unless the power is cut.
   claim if succeeds and message is :changes(arrived) {
     every change in arrived { @replica.changes.has(change.id) }
@@ -192,8 +193,7 @@ pub fn Node.receive(edit self, from: Str, message: Message) {
       or (message is :changes(arrived) and arrived.has(Change { id, action }))
   }
 
-  // It answers a summary with changes that it holds and the peer lacks, unaltered. It only leaves
-  // any out if the message is full.
+  // If a peer's summary lacks anything, it answers that peer, with changes that are unaltered.
   claim before Radio.send(to, answer) {
     to == from
       and message is :summary(theirs)
@@ -203,6 +203,12 @@ pub fn Node.receive(edit self, from: Str, message: Message) {
 
   claim if message is :summary(theirs) and any id, _ in @replica.changes { not theirs.has(id) } {
     Radio.send called
+  }
+
+  // These describe its journal, for the proofs about its disk.
+  claim @saved == old @saved or (succeeds and @saved == old @saved + @last_batch)
+  claim if fails or @saved != old @saved {
+    every change in @last_batch { journal.fits_a_record(change) and carries(message, change) }
   }
 
   match message {
@@ -232,7 +238,7 @@ fn Node.keep(edit self, changes: [Change]) {
     (old @replica.changes).has(id) or changes.has(Change { id, action })
   }
 
-  claim @last_batch == changes
+  claim @last_batch == changes, changes.all(journal.fits_a_record)
   claim if fails { identical(@replica, old @replica) }
   claim @saved == if succeeds { old @saved + changes } else { old @saved }
 

@@ -7,16 +7,16 @@ pub type Replica {
   // For each registration or claim, the changes that are about it. It needn't have arrived itself.
   by_subject: Map<Id, List<Id>> = Map(),
 }
-  claim every id, action in @changes {
-    every subject: Id {
-      if is_about(action, subject) { @by_subject.get(subject) is some(ids) and ids.has(id) }
+  claim every subject: Id {
+    every id: Id {
+      is_indexed(@by_subject, subject, id)
+        == (@changes.get(id) is some(action) and is_about(action, subject))
     }
   }
-  claim every subject, ids in @by_subject {
-    every id in ids {
-      @changes.get(id) is some(action) and is_about(action, subject)
-    }
-  }
+
+spec fn is_indexed(index: Map<Id, List<Id>>, subject: Id, id: Id) -> Bool {
+  index.get(subject) is some(ids) and ids.has(id)
+}
 
 pub spec fn is_about(action: Action, subject: Id) -> Bool {
   match action {
@@ -57,8 +57,31 @@ pub fn Replica.add(edit self, change: Change) {
   }
 
   if @changes.has(change.id) { return }
-  for subject in change.action.subjects() { @by_subject.get_or_insert(subject, []).push(change.id) }
+  add_to_index(edit @by_subject, change)
   @changes[change.id] = change.action
+}
+
+fn add_to_index(edit index: Map<Id, List<Id>>, change: Change) {
+  claim every subject: Id {
+    every id: Id {
+      is_indexed(index, subject, id)
+        == (is_indexed(old index, subject, id)
+          or (id == change.id and is_about(change.action, subject)))
+    }
+  }
+
+  subjects = change.action.subjects()
+  for at, added in subjects {
+    invariant every subject: Id {
+      every id: Id {
+        is_indexed(index, subject, id)
+          == (is_indexed(old index, subject, id)
+            or (id == change.id and subjects[..at].has(subject)))
+      }
+    }
+
+    index.get_or_insert(added, []).push(change.id)
+  }
 }
 
 // The ids of the changes that are about this registration or claim, in the order that they arrived.

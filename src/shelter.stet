@@ -11,7 +11,7 @@ pub type Shelter {
   pub readonly name: ShelterName,
   pub readonly disk: SimulatedDisk,
   pub readonly power: Power,
-  saved: ProofOnly<List<Change>> = proof_only([]),
+  saved: ProofOnly<List<Change>> = proof_only([]),  // The changes whose records are whole.
 }
   // The disk's bytes are a journal of the saved changes. Only a shelter that's down has a torn one.
   claim journal.holds(@disk.saved, @saved)
@@ -152,6 +152,7 @@ pub fn Shelter.handle(edit self, event: Event, edit transmitter: Transmitter) ->
   made
 }
 
+// The disk is left alone, or gains the records of one batch, or a power cut stops those partway.
 fn run_node(
   edit node: Node,
   edit disk: SimulatedDisk,
@@ -177,15 +178,17 @@ fn run_node(
           + journal.records_of(node.last_batch)[..disk.saved.size - old disk.saved.size]
   }
 
-  claim if fails Refusal(_) {
-    node.saved == old node.saved and disk.saved == old disk.saved
+  claim if fails { node.saved == old node.saved }
+  claim if succeeds and node.saved.size != old node.saved.size {
+    node.saved == old node.saved + node.last_batch and node.last_batch.all(journal.fits_a_record)
   }
 
-  claim if succeeds {
-    (node.saved == old node.saved and disk.saved == old disk.saved)
-      or (node.saved == old node.saved + node.last_batch
-        and node.last_batch.all(journal.fits_a_record)
-        and disk.saved == old disk.saved + journal.records_of(node.last_batch))
+  claim if succeeds and node.saved.size != old node.saved.size {
+    disk.saved == old disk.saved + journal.records_of(node.last_batch)
+  }
+
+  claim if not fails PowerCut(_) and node.saved.size == old node.saved.size {
+    node.saved == old node.saved and disk.saved == old disk.saved
   }
 
   with Storage = edit disk, Radio = edit transmitter {
@@ -200,6 +203,7 @@ fn run_node(
 }
 
 // A shelter that crashes and starts again holds the same changes, and so shows the same groups.
+// Nothing calls this. It's a function because a claim can't make calls that edit.
 pub fn survives_a_restart(take shelter: Shelter, peers: [ShelterName]) -> ProofOnly<Bool> {
   claim result
 

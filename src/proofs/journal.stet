@@ -83,3 +83,35 @@ proof fn stops_at_the_cut(batch: [Change], written: Int) {
 }
 
 proof fn records_are_not_empty(changes: [Change]) { claim changes.size <= records_of(changes).size }
+
+// The rest are for src/shelter.stet, which adds to a journal and starts from one.
+
+pub proof fn records_join(earlier: [Change], later: [Change]) {
+  claim records_of(earlier + later) == records_of(earlier) + records_of(later)
+
+  flat_map_join(earlier, later, record_of)
+}
+
+pub proof fn whole_records_hold(changes: [Change]) {
+  claim holds(records_of(changes), changes) == changes.all(fits_a_record)
+}
+
+pub proof fn held_changes_fit(disk: [u8], changes: [Change]) {
+  claim if holds(disk, changes) { changes.all(fits_a_record) and changes.size <= disk.size }
+
+  records_are_not_empty(changes)
+}
+
+pub proof fn actions_join(earlier: [Change], later: [Change]) {
+  claim every id: Id {
+    action_in(earlier + later, id) == (action_in(earlier, id) else action_in(later, id))
+  }
+}
+
+pub proof fn action_has_a_record(changes: [Change]) {
+  claim every id: Id {
+    if action_in(changes, id) is some(action) { changes.has(Change { id, action }) }
+  }
+
+  claim every change in changes { action_in(changes, change.id) is not none }
+}
