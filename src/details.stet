@@ -80,12 +80,6 @@ pub fn values(replica: Replica, record: Id, field: Field) -> List<Text> {
     replica.changes.get(id) is some(:correct(made)) and given.has(made.value)
   }
 
-  prove every value in given {
-    any id in corrections {
-      replica.changes.get(id) is some(:correct(made)) and made.value == value
-    }
-  }
-
   shown = Set.of(given).keys()
   prove every value in given { shown.has(value) }
   prove every value in shown { given.has(value) }

@@ -80,7 +80,6 @@ pub proof fn power_cut_loses_nothing(earlier: [Change], batch: [Change], written
   )
 
   cut_is_torn(batch, written)
-  flat_map_join(earlier, batch[..count_within(batch, written)], record_of)
 }
 
 pub fn save(changes: [Change]) {

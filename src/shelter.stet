@@ -69,8 +69,6 @@ pub fn Shelter.new(name: ShelterName) -> Shelter {
 pub fn Shelter.start(edit self, peers: [ShelterName]) {
   claim @power is :up(_), @saved == old @saved
 
-  proof journal.held_changes_fit(@disk.saved, @saved)
-  proof journal.whole_records_hold(@saved)
   @power = :up(start_node(edit @disk, @name, peers, @saved))
 }
 
@@ -132,7 +130,6 @@ pub fn Shelter.handle(edit self, event: Event, edit transmitter: Transmitter) ->
 
   :up(node) = edit @power else fail ShelterIsDown {}
   spec size = @disk.saved.size
-  proof journal.held_changes_fit(@disk.saved, @saved)
   made = run_node(edit node, edit @disk, edit transmitter, event) catch PowerCut(_) {
     spec written = @disk.saved.size - size
     proof journal.power_cut_loses_nothing(@saved, node.last_batch, written)
@@ -144,7 +141,6 @@ pub fn Shelter.handle(edit self, event: Event, edit transmitter: Transmitter) ->
     fail PowerCut {}
   }
 
-  proof journal.records_join(@saved, node.last_batch)
   proof journal.actions_join(@saved, node.last_batch)
   proof journal.action_has_a_record(node.last_batch)
   proof journal.whole_records_hold(node.saved)

@@ -189,6 +189,8 @@ fn Simulation.is_settled(self) -> Bool {
 
 fn Simulation.tick(edit self, crash_chance: Percent) {
   arrivals = @network.advance()
+
+  // These were authentic in the network, and stay so however the shelters change below.
   spec arrived = arrivals
   prove every envelope in arrived {
     every change: Change {
@@ -201,8 +203,6 @@ fn Simulation.tick(edit self, crash_chance: Percent) {
   // A shelter that's picked to crash does so in its first save of this tick, or else at the end.
   var crashing = List<ShelterName>()
   for name in @names() {
-    invariant keeps_all(old @shelters, @shelters)
-
     if @shelters[name].power is :down_until(tick) and tick <= now { @restart(name) }
     is_eligible = @node(name) is not none and not @shelters[name].disk.is_power_cut_pending()
     if is_eligible and @rng.below(100) < crash_chance {
@@ -211,17 +211,8 @@ fn Simulation.tick(edit self, crash_chance: Percent) {
     }
   }
 
-  for envelope in take arrivals {
-    invariant keeps_all(old @shelters, @shelters)
-
-    @notify(copy envelope.to, :arrival(envelope))
-  }
-
-  for name in @names() {
-    invariant keeps_all(old @shelters, @shelters)
-
-    @notify(name, :tick(now))
-  }
+  for envelope in take arrivals { @notify(copy envelope.to, :arrival(envelope)) }
+  for name in @names() { @notify(name, :tick(now)) }
 
   for name in crashing {
     invariant keeps_all(old @shelters, @shelters)

@@ -145,14 +145,6 @@ proof fn groups_that_meet(changes: Map<Id, Action>, one: Id, shared: Id) {
     are_linked(changes, one, other) == are_linked(changes, shared, other)
   } by {
     links_join(changes, one, shared, other)
-    links_join(changes, shared, one, other)
-  }
-
-  prove every other: Id {
-    are_linked(changes, other, one) == are_linked(changes, other, shared)
-  } by {
-    links_join(changes, other, one, shared)
-    links_join(changes, other, shared, one)
   }
 }
 
@@ -199,7 +191,6 @@ proof fn lists_no_more(one: Replica, another: Replica) {
       same_links(one.changes, another.changes, id)
       same_links(another.changes, one.changes, id)
       linked_to_itself(one.changes, id)
-      prove is_group_of(another.changes, group, id)
       prove is_listed(there, id)
       prove every other in there {
         if other.members.has(id) { other == group }

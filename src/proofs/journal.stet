@@ -1,20 +1,10 @@
 part of journal
 
-proof fn header_reads_back(change: Change) {
-  require fits_a_record(change)
-
-  claim record_of(change).size == 4 + bytes.written(change).size
-  claim size_at(record_of(change), 0) == bytes.written(change).size
-  claim record_of(change)[4..] == bytes.written(change)
-}
-
 proof fn records_split(changes: [Change], count: Int) {
   require 0 <= count < changes.size
 
   claim records_of(changes[..count + 1]) == records_of(changes[..count]) + record_of(changes[count])
   claim records_of(changes) == records_of(changes[..count + 1]) + records_of(changes[count + 1..])
-
-  flat_map_join(changes[..count + 1], changes[count + 1..], record_of)
 }
 
 // What a reader finds at `end`, once it has passed `count` of the records.
@@ -38,12 +28,7 @@ proof fn next_record(disk: [u8], saved: [Change], count: Int, end: Int) {
 
   claim is_next(disk, saved, count, end)
 
-  if count < saved.size {
-    records_split(saved, count)
-    header_reads_back(saved[count])
-    prove disk[end..end + record_of(saved[count]).size] == record_of(saved[count])
-    prove disk[end + 4..end + record_of(saved[count]).size] == bytes.written(saved[count])
-  }
+  if count < saved.size { records_split(saved, count) }
 }
 
 proof fn next_record_of_any(disk: [u8], count: Size, end: Size) {
@@ -61,15 +46,7 @@ proof fn cut_is_torn(batch: [Change], written: Int) {
 
   claim holds(records_of(batch)[..written], batch[..count_within(batch, written)])
 
-  count = count_within(batch, written)
   stops_at_the_cut(batch, written)
-  if count < batch.size {
-    records_split(batch, count)
-    header_reads_back(batch[count])
-    rest = record_of(batch[count])[..written - records_of(batch[..count]).size]
-    prove records_of(batch)[..written] == records_of(batch[..count]) + rest
-    prove is_torn(rest)
-  }
 }
 
 proof fn stops_at_the_cut(batch: [Change], written: Int) {
@@ -88,8 +65,6 @@ proof fn records_are_not_empty(changes: [Change]) { claim changes.size <= record
 
 pub proof fn records_join(earlier: [Change], later: [Change]) {
   claim records_of(earlier + later) == records_of(earlier) + records_of(later)
-
-  flat_map_join(earlier, later, record_of)
 }
 
 pub proof fn whole_records_hold(changes: [Change]) {

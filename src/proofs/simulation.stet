@@ -18,10 +18,6 @@ proof fn pair_agrees(shelters: Map<ShelterName, Shelter>, name: ShelterName, oth
       and shelters[other].power is :up(there)
       and here.summary == there.summary {
     prove every id: Id { here.summary.has(id) == there.summary.has(id) }
-    prove every id: Id { shelters[name].on_disk(id) == shelters[other].on_disk(id) }
-    prove every id: Id {
-      here.replica.changes.get(id) == there.replica.changes.get(id)
-    }
   }
 }
 
