@@ -21,15 +21,15 @@
 ## Other rules that a user would notice
 - A registration needs one detail that isn't blank, but not a name, since some evacuees can't give one.
 - Details are free text, with the spaces at each end removed. Control characters are shown as �.
-- A shelter refuses to claim, correct or retract something that it hasn't received, to link a
-  registration to itself, and to retract a claim that it knows is retracted.
+- A shelter refuses to claim or correct anything but a registration that it holds, to link a
+  registration to itself, and to retract anything but a claim that it holds and that still stands.
 - A shelter refuses a second claim about a pair while its own first one stands. After a retraction,
-  it can claim the pair again, under a new id.
+  it can claim the pair again, under a new id. Another shelter's claim never stops it from making one.
 - A group's name is its first id, by shelter name and then number, so it can change when groups
   merge or split. A registration's id never changes.
 - A search matches a name that contains every word of the query, ignoring case and accents. Names
   that have since been corrected count too.
 - A lookup also lists the retracted claims that name any member of the group.
 - A change whose save was cut short by a crash is either kept whole or not at all. Staff get no id
-  for it, and have to look.
+  for it, and have to look. If it wasn't kept, the shelter's next change takes its number.
 - Crashing or restarting a shelter cancels a `crash NAME saving` that hasn't happened yet.
