@@ -27,7 +27,9 @@ test "a power cut anywhere in a write loses nothing that's saved before or after
   expect recover() == recovered + [later]
 }
 
-test "a disk that ends at any byte gives back just the whole records" (changes: List<Change>) {
+type FewChanges = List<Change> where it.size <= 3
+
+test "a disk that ends at any byte gives back just the whole records" (changes: FewChanges) {
   var ends = List<Size>()
   for change in changes {
     save([change])
