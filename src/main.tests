@@ -60,6 +60,26 @@ test "refusals and outages are answers, and the script goes on" with scenarios {
   })
 }
 
+test "a value that was corrected twice isn't in conflict if the first correction is lost"
+    with scenarios {
+  with_tool(() => {
+    result = run_lines([
+      "shelters a b",
+      "a: register name=Ana",
+      "a: correct a-1 phone=111",
+      "settle",
+      "partition a",
+      "a: correct a-1 phone=222",
+      "heal",
+      "a: correct a-1 phone=333",
+      "crash a",
+      "wait 100",
+      "b: find ana",
+    ])
+    expect result.stdout.lines().last() == `b:   a-1: name "Ana", phone "333"`
+  })
+}
+
 test "the status shows a shelter that's down" with scenarios {
   with_tool(() => {
     expect run_lines(["shelters a b", "crash a", "status"]).stdout.lines() == [

@@ -107,6 +107,19 @@ test "a correction replaces the earlier ones that this shelter holds" {
   expect details.values(node.replica, id("north-1"), :phone) == ["556"]
 }
 
+test "a correction replaces a value that arrives late, if the one on show had replaced it" {
+  var node = south_with_norths_claim()
+  node.receive("north", :changes([correction("north-4", "north-1", :phone, "556", ["east-1"])]))
+  made = node.submit(:correct(id("north-1"), :phone, "557"))
+
+  // This shelter never gets north-4.
+  elsewhere = samples.replica_of([
+    Change { id: made, action: node.replica.changes[made] },
+    correction("east-1", "north-1", :phone, "555", []),
+  ])
+  expect details.values(elsewhere, id("north-1"), :phone) == ["557"]
+}
+
 test "a node announces its change to every peer" {
   var node = Node.start("north", ["south", "east"])
   _ = node.submit(register("Ana"))
