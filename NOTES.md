@@ -17,6 +17,8 @@
    ever names two changes.
 6. Shelters that can reach each other catch up, even if the shelter that made a change is gone.
 7. When shelters edit the same detail without seeing each other's edit, neither value is lost.
+8. A value is never shown beside a correction that came after it, even if the corrections between
+   them are late or lost.
 
 ## Other rules that a user would notice
 - A registration needs one detail that isn't blank, but not a name, since some evacuees can't give one.

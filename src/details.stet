@@ -19,6 +19,13 @@ pub spec fn is_current(changes: Map<Id, Action>, id: Id, record: Id, field: Fiel
   }
 }
 
+// It's a correction to this detail that has arrived, or one of those says that it replaces it.
+pub spec fn is_heard_of(changes: Map<Id, Action>, id: Id, record: Id, field: Field) -> Bool {
+  any held: Id {
+    corrects(changes, held, record, field) and (held == id or replaces(changes, held, id))
+  }
+}
+
 // The corrections to this detail that no other has replaced, in order of their ids.
 pub fn current_corrections(replica: Replica, record: Id, field: Field) -> List<Id> {
   claim every id: Id {

@@ -43,9 +43,34 @@ fn shown_corrections(changes: Map<Id, Action>, record: Id, field: Field) -> List
   all.filter(one => not all.any(other => other.1.replaces.has(one.0))).sorted_by(one => one.0)
 }
 
-fn expected_values(changes: Map<Id, Action>, record: Id, field: Field) -> List<Text> {
-  shown = shown_corrections(changes, record, field)
-  if not shown.is_empty() { return Set.of(shown.map(one => one.1.value)).keys() }
+// For each correction, all that came before it: the corrections to that detail which its author
+// held, and all that came before those. It's kept by the model, and never read from a change.
+type History = Map<Id, Set<Id>>
+
+fn corrections(changes: Map<Id, Action>, record: Id, field: Field) -> List<(Id, Text)> {
+  changes
+    .filter_map((id, action) => {
+      :correct(made) = action else return none
+      if made.record == record and made.field == field { (id, made.value) } else { none }
+    })
+    .sorted()
+}
+
+// What comes before a correction that's made by a shelter which holds these changes.
+fn heard_of(changes: Map<Id, Action>, history: History, record: Id, field: Field) -> Set<Id> {
+  Set.of(corrections(changes, record, field).flat_map(one => history[one.0].keys() + [one.0]))
+}
+
+// A correction is on show unless it came before another that has arrived.
+fn expected_values(
+  changes: Map<Id, Action>,
+  history: History,
+  record: Id,
+  field: Field,
+) -> List<Text> {
+  all = corrections(changes, record, field)
+  shown = all.filter(one => not all.any(other => history[other.0].has(one.0)))
+  if not shown.is_empty() { return Set.of(shown.map(one => one.1)).keys() }
   :register(given) = changes[record] else panic("only a registration has details")
   [Map.of_pairs(given).get(field) else ""]
 }
@@ -88,6 +113,7 @@ type World {
   simulation: Simulation,
   rng: random.Rng,
   asked: Map<Id, Action> = Map(),  // What the model says that each id should name.
+  history: History = Map(),
   ever_seen: Set<Id> = Set(),
   held: Map<Text, List<Id>> = Map(),  // What each shelter has confirmed or shown.
   may_tear: Set<Text> = Set(),        // The shelters that were told to crash in their next save.
@@ -147,7 +173,8 @@ fn World.ask(edit self, name: ShelterName, request: Request) {
       expect not @ever_seen.has(id)  // Rule 5. Only an id whose save was lost is used again.
       @asked[id] = action
       if action is :correct(made) {
-        @overwritten.extend(expected_values(changes, made.record, made.field))
+        @overwritten.extend(expected_values(changes, @history, made.record, made.field))
+        @history[id] = heard_of(changes, @history, made.record, made.field)
       }
 
       confirmed = @simulation.submit(name, request) catch PowerCut(_) {
@@ -175,11 +202,11 @@ fn World.check(edit self) {
     // Rules 1 and 2.
     expect groups.all_groups(node.replica).map(group => group.members) == expected_groups(changes)
 
-    // Rule 7.
+    // Rules 7 and 8.
     for record in changes.keys().filter(id => changes[id] is :register(_)) {
       for field in fields {
         expect details.values(node.replica, record, field)
-          == expected_values(changes, record, field)
+          == expected_values(changes, @history, record, field)
       }
     }
   }
@@ -222,5 +249,22 @@ test "every rule holds through a long run of faults" (seed: u32, repeat: Percent
         expect details.values(node.replica, made.record, made.field).has(made.value)
       }
     }
+  }
+}
+
+// The run above seldom corrects one detail often enough for a shelter to miss a step of its
+// history.
+test "a detail is right at every shelter, whichever of its corrections have arrived" (seed: u32) {
+  var world = World { simulation: Simulation.new(names, seed), rng: random.new(seed) }
+  world.ask("a", :register([(:name, "Ana")]))
+  expect world.simulation.settle(100)
+
+  delays = Delays { shortest: 1, longest: 6 }
+  world.simulation.set_conditions(Conditions { loss: 50, repeat: 10, delays })
+  for number in 0..20 {
+    name = names[world.rng.below(names.size)]
+    world.ask(name, :correct(Id { shelter: "a", serial: 1 }, :phone, "{number}"))
+    world.simulation.wait(world.rng.below(4))
+    world.check()
   }
 }

@@ -263,6 +263,15 @@ fn Node.action_for(self, request: Request) -> Action {
   claim succeeds == is_valid(@replica.changes, @name, request)
   claim if succeeds { is_as_asked(@replica.changes, request, result) }
 
+  // No value that this shelter knows to be out of date can be shown beside its correction.
+  claim if succeeds and result is :correct(made) {
+    every id: Id {
+      if details.is_heard_of(@replica.changes, id, made.record, made.field) {
+        made.replaces.has(id)
+      }
+    }
+  }
+
   match request {
     :register(given) => {
       if given.all(detail => detail.1.is_blank()) { fail Refusal.no_details }
