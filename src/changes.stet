@@ -29,7 +29,9 @@ pub data Correction {
   record: Id,
   field: Field,
   value: Text,
-  replaces: List<Id>,  // The corrections whose values its author was looking at.
+  // Each shelter's latest correction to this detail that the author had heard of. It replaces
+  // those, and the same shelters' earlier ones, whether or not the ones between ever arrive.
+  replaces: List<Id>,
 }
 
 pub data Change { id: Id, action: Action }

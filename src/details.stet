@@ -1,5 +1,6 @@
-// Personal details. A correction replaces only the values that its author saw, so if two shelters
-// correct a detail at once, both values are shown until someone who sees both corrects it again.
+// Personal details. A correction replaces the values that its author saw, and all that came before
+// those. So if two shelters correct a detail at once, both values are shown until someone who sees
+// both corrects it again.
 import text_search
 import ./changes { Action, Field, Id }
 import ./replica { Replica }
@@ -8,8 +9,18 @@ spec fn corrects(changes: Map<Id, Action>, id: Id, record: Id, field: Field) -> 
   changes.get(id) is some(:correct(made)) and made.record == record and made.field == field
 }
 
+// A shelter holds all its own changes, so each of its corrections comes after its earlier ones.
+// That lets one id stand for them all.
+spec fn stands_for(latest: Id, id: Id) -> Bool {
+  latest.shelter == id.shelter and id.serial <= latest.serial
+}
+
+pub spec fn includes(latest: [Id], id: Id) -> Bool {
+  any each in latest { stands_for(each, id) }
+}
+
 spec fn replaces(changes: Map<Id, Action>, later: Id, earlier: Id) -> Bool {
-  changes.get(later) is some(:correct(made)) and made.replaces.has(earlier)
+  changes.get(later) is some(:correct(made)) and includes(made.replaces, earlier)
 }
 
 // It's a correction to this detail, and no other one was made to replace it.
@@ -19,37 +30,86 @@ pub spec fn is_current(changes: Map<Id, Action>, id: Id, record: Id, field: Fiel
   }
 }
 
-// It's a correction to this detail that has arrived, or one of those says that it replaces it.
+// It's a correction to this detail that has arrived, or it came before one that has.
 pub spec fn is_heard_of(changes: Map<Id, Action>, id: Id, record: Id, field: Field) -> Bool {
   any held: Id {
-    corrects(changes, held, record, field) and (held == id or replaces(changes, held, id))
+    corrects(changes, held, record, field) and (stands_for(held, id) or replaces(changes, held, id))
   }
 }
 
+// What a new correction to this detail replaces: each shelter's latest that's been heard of here.
+pub fn latest_corrections(replica: Replica, record: Id, field: Field) -> List<Id> {
+  claim every id: Id {
+    includes(result, id) == is_heard_of(replica.changes, id, record, field)
+  }
+
+  (held, replaced) = history(replica, record, field)
+  merged(replaced, held).sorted()
+}
+
 // The corrections to this detail that no other has replaced, in order of their ids.
-pub fn current_corrections(replica: Replica, record: Id, field: Field) -> List<Id> {
+fn current_corrections(replica: Replica, record: Id, field: Field) -> List<Id> {
   claim every id: Id {
     result.has(id) == is_current(replica.changes, id, record, field)
   }
 
-  var found = List<Id>(), replaced = Set<Id>()
+  (held, replaced) = history(replica, record, field)
+  held.filter(id => not is_included(replaced, id)).sorted()
+}
+
+// The corrections to this detail that have arrived, and each shelter's latest that they replace.
+fn history(replica: Replica, record: Id, field: Field) -> (List<Id>, List<Id>) {
+  claim every id: Id {
+    result.0.has(id) == corrects(replica.changes, id, record, field)
+  }
+
+  claim every id: Id {
+    includes(result.1, id) == any later in result.0 { replaces(replica.changes, later, id) }
+  }
+
+  var held = List<Id>(), replaced = List<Id>()
   about = replica.changes_about(record)
   for at, id in about {
     invariant every each: Id {
-      found.has(each) == (about[..at].has(each) and corrects(replica.changes, each, record, field))
+      held.has(each) == (about[..at].has(each) and corrects(replica.changes, each, record, field))
     }
 
     invariant every each: Id {
-      replaced.has(each) == any later in found { replaces(replica.changes, later, each) }
+      includes(replaced, each) == any later in held { replaces(replica.changes, later, each) }
     }
 
     if replica.changes[id] is :correct(correction) and correction.field == field {
-      found.push(id)
-      replaced.extend(correction.replaces)
+      held.push(id)
+      replaced = merged(replaced, correction.replaces)
     }
   }
 
-  found.filter(id => not replaced.has(id)).sorted()
+  (held, replaced)
+}
+
+// Adds these ids, keeping only the latest of each shelter.
+fn merged(take latest: List<Id>, added: [Id]) -> List<Id> {
+  claim every id: Id {
+    includes(result, id) == (includes(old latest, id) or includes(added, id))
+  }
+
+  for at, id in added {
+    invariant every each: Id {
+      includes(latest, each) == (includes(old latest, each) or includes(added[..at], each))
+    }
+
+    if is_included(latest, id) { continue }
+    latest.retain(each => each.shelter != id.shelter)
+    latest.push(id)
+  }
+
+  latest
+}
+
+fn is_included(latest: [Id], id: Id) -> Bool {
+  claim result == includes(latest, id)
+
+  latest.any(each => each.shelter == id.shelter and each.serial >= id.serial)
 }
 
 // What a detail says now. It's "" if it says nothing, and has several values if shelters disagree.

@@ -33,16 +33,6 @@ fn expected_groups(changes: Map<Id, Action>) -> List<List<Id>> {
   result.filter(group => group.any(id => changes.has(id))).sorted()
 }
 
-// The corrections to a detail that are on show: those that none of the others was made to replace.
-fn shown_corrections(changes: Map<Id, Action>, record: Id, field: Field) -> List<(Id, Correction)> {
-  all = changes.filter_map((id, action) => {
-    :correct(made) = action else return none
-    if made.record == record and made.field == field { (id, made) } else { none }
-  })
-
-  all.filter(one => not all.any(other => other.1.replaces.has(one.0))).sorted_by(one => one.0)
-}
-
 // For each correction, all that came before it: the corrections to that detail which its author
 // held, and all that came before those. It's kept by the model, and never read from a change.
 type History = Map<Id, Set<Id>>
@@ -78,7 +68,12 @@ fn expected_values(
 type Outcome = made(Action) | refused(Refusal)
 
 // What a shelter that holds these changes has to do with a request.
-fn expected_outcome(changes: Map<Id, Action>, name: Str, request: Request) -> Outcome {
+fn expected_outcome(
+  changes: Map<Id, Action>,
+  history: History,
+  name: Str,
+  request: Request,
+) -> Outcome {
   records = changes.keys().filter(id => changes[id] is :register(_))
   standing = changes.keys().filter(id => not changes.values().has(:retract(id)))
   match request {
@@ -103,7 +98,8 @@ fn expected_outcome(changes: Map<Id, Action>, name: Str, request: Request) -> Ou
     :retract(id) if not standing.has(id) => :refused(:already_retracted(id))
     :retract(id) => :made(:retract(id))
     :correct(record, field, value) => {
-      replaces = shown_corrections(changes, record, field).map(one => one.0)
+      earlier = heard_of(changes, history, record, field)
+      replaces = names.filter_map(author => earlier.keys().filter(id => id.shelter == author).max())
       :made(:correct(Correction { record, field, value, replaces }))
     }
   }
@@ -163,7 +159,7 @@ fn World.ask(edit self, name: ShelterName, request: Request) {
   }
 
   changes = copy node.replica.changes
-  match expected_outcome(changes, name, request) {
+  match expected_outcome(changes, @history, name, request) {
     :refused(refusal) => {
       expect @simulation.submit(name, request) fails Refusal(given) and given == refusal
       expect @simulation.node(name)?.replica.changes == changes

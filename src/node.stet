@@ -78,7 +78,8 @@ spec fn is_valid(changes: Map<Id, Action>, name: Str, request: Request) -> Bool 
   }
 }
 
-// The action says what staff asked for. A correction replaces just the values that were on show.
+// The action says what staff asked for. A correction replaces every one that its shelter has heard
+// of, so no old value can come back beside it, and no other, so no value is lost unseen.
 pub spec fn is_as_asked(changes: Map<Id, Action>, request: Request, action: Action) -> Bool {
   match request {
     :register(given) => action == :register(given)
@@ -89,7 +90,7 @@ pub spec fn is_as_asked(changes: Map<Id, Action>, request: Request, action: Acti
       and made.field == field
       and made.value == value
       and every id: Id {
-        made.replaces.has(id) == details.is_current(changes, id, record, field)
+        details.includes(made.replaces, id) == details.is_heard_of(changes, id, record, field)
       }
   }
 }
@@ -263,15 +264,6 @@ fn Node.action_for(self, request: Request) -> Action {
   claim succeeds == is_valid(@replica.changes, @name, request)
   claim if succeeds { is_as_asked(@replica.changes, request, result) }
 
-  // No value that this shelter knows to be out of date can be shown beside its correction.
-  claim if succeeds and result is :correct(made) {
-    every id: Id {
-      if details.is_heard_of(@replica.changes, id, made.record, made.field) {
-        made.replaces.has(id)
-      }
-    }
-  }
-
   match request {
     :register(given) => {
       if given.all(detail => detail.1.is_blank()) { fail Refusal.no_details }
@@ -294,7 +286,7 @@ fn Node.action_for(self, request: Request) -> Action {
     }
     :correct(record, field, value) => {
       @check_registered(record)
-      replaces = details.current_corrections(@replica, record, field)
+      replaces = details.latest_corrections(@replica, record, field)
       :correct(Correction { record, field, value, replaces })
     }
   }
