@@ -51,6 +51,18 @@ test "a name that matches several groups shows each of them once" {
   expect find(replica, "c-2") == [`nobody matches "c-2"`]  // That's a claim's id.
 }
 
+test "a group can be looked up by its name before that registration has arrived" {
+  replica = replica_of([registration("b-1", "Anna"), same_person("b-2", "a-1", "b-1")])
+  expect list_groups(replica) == [`group a-1: a-1 (not received yet), b-1 "Anna"`]
+  expect find(replica, "a-1") == [
+    "group a-1, 2 registrations",
+    "  a-1: not received yet",
+    `  b-1: name "Anna"`,
+    "  held together by:",
+    "    b-2: a-1 = b-1 (the only link)",
+  ]
+}
+
 test "clearing a detail doesn't hide a value that another shelter gave it meanwhile" {
   replica = replica_of([
     registration("a-1", "Ana"),
