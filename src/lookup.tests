@@ -86,3 +86,53 @@ test "nor can a claim's reason" {
   expect find(replica_of([registration("a-1", "Ana"), made]), "a-1").last()
     == `    a-2: a-1 = b-1 "A�B" (the only link)`
 }
+
+type Record = Int where 1 <= it <= 5
+
+type Arrival =
+  | registration(Record)
+  | same_person(Record, Record)
+  | retracted_claim(Record, Record)
+  | correction(Record)
+  | retraction_alone
+
+test "an id finds its group exactly when some change here shows that it's a registration" (
+  arrivals: List<Arrival>,
+) {
+  var changes = List<Change>(), records = Set<Record>()
+  for at, arrival in arrivals {
+    (own_id, retraction_id) = ("a-{at + 1}", "b-{at + 1}")
+    match arrival {
+      :registration(record) => {
+        changes.push(registration("r-{record}", "Ana"))
+        records.add(record)
+      }
+      :same_person(first, second) | :retracted_claim(first, second) => {
+        changes.push(same_person(own_id, "r-{first}", "r-{second}"))
+        records.extend([first, second])
+      }
+      :correction(record) => {
+        changes.push(correction(own_id, "r-{record}", :phone, "555", []))
+        records.add(record)
+      }
+      :retraction_alone => {}
+    }
+
+    if arrival is :retracted_claim(_, _) | :retraction_alone {
+      changes.push(retraction(retraction_id, own_id))
+    }
+  }
+
+  replica = replica_of(changes)
+  for record in records {
+    group = groups.group_of(replica, id("r-{record}"))
+    expect find(replica, "r-{record}") == describe_group(replica, group)
+  }
+
+  for number in 1..=5 {
+    if not records.has(number) { expect find(replica, "r-{number}")[0].starts_with("nobody") }
+    for shelter in ["a", "b"] {
+      expect find(replica, "{shelter}-{number}")[0].starts_with("nobody")
+    }
+  }
+}
