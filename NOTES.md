@@ -31,6 +31,8 @@
   merge or split. A registration's id never changes.
 - A search matches a name that contains every word of the query, ignoring case and accents. Names
   that have since been corrected count too.
+- A registration's id finds its group, and no names, as soon as a claim or a correction about it has
+  arrived. Its details are only shown once it has arrived itself.
 - A lookup also lists the retracted claims that name any member of the group.
 - A change whose save was cut short by a crash is either kept whole or not at all. Staff get no id
   for it, and have to look. If it wasn't kept, the shelter's next change takes its number.

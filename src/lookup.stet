@@ -18,7 +18,7 @@ pub fn list_groups(replica: Replica) -> List<Text> {
 
 // The whole story of each group that matches a registration's id, or part of a name.
 pub fn find(replica: Replica, query: Str) -> List<Text> {
-  records = if Id.parse(query) is some(id) and replica.has_registration(id) {
+  records = if Id.parse(query) is some(id) and replica.knows_of_registration(id) {
     List.filled(1, id)
   } else {
     details.search(replica, query)

@@ -102,3 +102,9 @@ pub fn Replica.is_retracted(self, claim_id: Id) -> Bool {
 pub fn Replica.has_registration(self, record: Id) -> Bool {
   @changes.get(record) is some(:register(_))
 }
+
+// The registration has arrived, or a claim or a correction about it has.
+pub fn Replica.knows_of_registration(self, record: Id) -> Bool {
+  @has_registration(record)
+    or @changes_about(record).any(id => @changes[id] is :same_person(_, _, _) | :correct(_))
+}
