@@ -1,4 +1,5 @@
 import random
+import unicode
 import ./changes { Change }
 import ./samples { correction, id, registration, replica_of }
 
@@ -49,4 +50,17 @@ test "a search ignores case, accents and word order, and finds earlier names" {
   expect search(replica, "garsia") == [id("a-1")]
   expect search(replica, "ana").is_empty()
   expect search(replica, "jose silva").is_empty()
+}
+
+test "any kind of space separates the words of a query" {
+  replica = replica_of([registration("a-1", "山田 太郎"), registration("a-2", "山田太郎")])
+  space = each(" ", "\u{3000}", "\u{a0}")  // A Japanese keyboard types the second.
+  expect search(replica, each("山田{space}太郎", "太郎{space}山田")) == [id("a-1"), id("a-2")]
+}
+
+test "a name is found whether its letters were typed whole or in parts" {
+  name = each("김민준", "ごとう", "José", "Сергей")
+  replica =
+    replica_of([registration("a-1", unicode.nfc(name)), registration("a-2", unicode.nfd(name))])
+  expect search(replica, each(unicode.nfc(name), unicode.nfd(name))) == [id("a-1"), id("a-2")]
 }
