@@ -2,6 +2,7 @@
 // those. So if two shelters correct a detail at once, both values are shown until someone who sees
 // both corrects it again.
 import text_search
+import unicode
 import ./changes { Action, Field, Id }
 import ./replica { Replica }
 
@@ -165,10 +166,11 @@ fn value_given(replica: Replica, id: Id, field: Field) -> Text? {
 // The registrations with a name that contains every word of the query, ignoring case and accents.
 // Earlier names count, since a relative may know only the spelling that was corrected.
 pub fn search(replica: Replica, query: Str) -> List<Id> {
+  words = unicode.words(query).map(word => unicode.nfc(word))
   var found = Set<Id>()
   for id, action in replica.changes {
-    name = value_given(replica, id, :name) else continue
-    if query.words().all(word => text_search.contains(name, word)) {
+    name = unicode.nfc(value_given(replica, id, :name) else continue)
+    if words.all(word => text_search.contains(name, word)) {
       found.add(if action is :correct(correction) { correction.record } else { id })
     }
   }
