@@ -87,6 +87,11 @@ test "nor can a claim's reason" {
     == `    a-2: a-1 = b-1 "A�B" (the only link)`
 }
 
+test "a name with quotes in it can't pass for another member of its group" {
+  expect list_groups(replica_of([registration("a-1", `Ana", a-7 "Bo`)]))
+    == [`group a-1: a-1 "Ana\", a-7 \"Bo"`]
+}
+
 type Record = Int where 1 <= it <= 5
 
 type Arrival =
