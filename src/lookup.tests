@@ -1,4 +1,5 @@
 import random
+import shlex
 import ./changes { Change }
 import ./samples { correction, id, registration, replica_of, retraction, same_person }
 
@@ -90,6 +91,24 @@ test "nor can a claim's reason" {
 test "a name with quotes in it can't pass for another member of its group" {
   expect list_groups(replica_of([registration("a-1", `Ana", a-7 "Bo`)]))
     == [`group a-1: a-1 "Ana\", a-7 \"Bo"`]
+}
+
+const awkward_pieces: List<Text> = [`"`, `\`, "'", "$", "#", " ", ", ", " or ", "Ana", "é"]
+
+type Piece = Int where 0 <= it < 10
+
+test "whatever staff type is shown as one word, quoted as they'd type it" (pieces: List<Piece>) {
+  text = "A" + pieces.map(piece => awkward_pieces[piece]).join("")
+  replica = replica_of([
+    registration("a-1", text),
+    Change { id: id("a-2"), action: :same_person(id("a-1"), id("b-1"), text) },
+  ])
+  lines = find(replica, "a-1")
+  expect shlex.split(lines[1]) == ["a-1:", "name", text]
+  expect shlex.split(lines[4]) == ["a-2:", "a-1", "=", "b-1", text, "(the", "only", "link)"]
+  expect shlex.split(list_groups(replica)[0])
+    == ["group", "a-1:", "a-1", "{text},", "b-1", "(not", "received", "yet)"]
+  expect shlex.split(find(Replica.new(), text)[0]) == ["nobody", "matches", text]
 }
 
 type Record = Int where 1 <= it <= 5
