@@ -22,7 +22,8 @@
 
 ## Other rules that a user would notice
 - A registration needs one detail that isn't blank, but not a name, since some evacuees can't give one.
-- Details are free text, with the spaces at each end removed. Control characters are shown as �.
+- Details are free text, with the spaces at each end removed. Control characters are shown as �, and
+  a `"` or a `\` is shown with a `\` before it, as it's typed.
 - A shelter refuses to claim or correct anything but a registration that it holds, to link a
   registration to itself, and to retract anything but a claim that it holds and that still stands.
 - A shelter refuses a second claim about a pair while its own first one stands. After a retraction,

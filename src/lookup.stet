@@ -74,4 +74,8 @@ fn describe_claim(made: Claim) -> Text {
   "{made.id}: {made.first} = {made.second}{reason} ({status})"
 }
 
-fn quoted(text: Str) -> Text { "\"{printf.replace_control_chars(text)}\"" }
+// Escapes the text as in a script, so that no part of it can pass for the rest of an answer.
+fn quoted(text: Str) -> Text {
+  escaped = printf.replace_control_chars(text).replace(`\`, `\\`).replace(`"`, `\"`)
+  "\"{escaped}\""
+}
