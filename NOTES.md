@@ -5,6 +5,11 @@
   it, since the shelter that made a wrong claim may have closed. The lookup says who retracted it.
 - **Does a chain count if a registration in the middle hasn't arrived yet?** Here it does. The claims
   stand, so the group is shown whole, with that member marked as not received.
+- **Should what staff type follow a shell's quoting?** Here it does, with no warning. So outside
+  quotes, `both in bed #12` is saved as `both in bed`, and `name=O'Brien home=St.John's` as one name,
+  `OBrien home=St.Johns`. The alternative is to treat ' and # as ordinary in staff's commands.
+- **Should a search look at more than names?** Here it doesn't, so someone with no name is only found
+  by their id, and not by a phone number. Punctuation counts too, so `Silva, Ana` misses Ana Silva.
 
 ## Rules that must always hold
 1. Two registrations are in one group exactly when a chain of standing claims links them. So a
@@ -38,3 +43,4 @@
 - A change whose save was cut short by a crash is either kept whole or not at all. Staff get no id
   for it, and have to look. If it wasn't kept, the shelter's next change takes its number.
 - Crashing or restarting a shelter cancels a `crash NAME saving` that hasn't happened yet.
+- A shelter that's waiting for its `crash NAME saving` has no random crashes, which would cancel it.
