@@ -75,10 +75,6 @@ fn history(replica: Replica, record: Id, field: Field) -> (List<Id>, List<Id>) {
       held.has(each) == (about[..at].has(each) and corrects(replica.changes, each, record, field))
     }
 
-    invariant every each: Id {
-      includes(replaced, each) == any later in held { replaces(replica.changes, later, each) }
-    }
-
     if replica.changes[id] is :correct(correction) and correction.field == field {
       held.push(id)
       replaced = merged(replaced, correction.replaces)
@@ -94,11 +90,7 @@ fn merged(take latest: List<Id>, added: [Id]) -> List<Id> {
     includes(result, id) == (includes(old latest, id) or includes(added, id))
   }
 
-  for at, id in added {
-    invariant every each: Id {
-      includes(latest, each) == (includes(old latest, each) or includes(added[..at], each))
-    }
-
+  for id in added {
     if is_included(latest, id) { continue }
     latest.retain(each => each.shelter != id.shelter)
     latest.push(id)

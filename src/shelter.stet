@@ -143,7 +143,7 @@ pub fn Shelter.handle(edit self, event: Event, edit transmitter: Transmitter) ->
 
   proof journal.actions_join(@saved, node.last_batch)
   proof journal.action_has_a_record(node.last_batch)
-  proof journal.whole_records_hold(node.saved)
+  proof journal.whole_records_hold(node.saved)  // The save finished, so no record is torn.
   @saved = node.saved
   made
 }
