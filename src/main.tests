@@ -80,6 +80,66 @@ test "a value that was corrected twice isn't in conflict if the first correction
   })
 }
 
+test "an apostrophe or a # that staff type is kept" with scenarios {
+  with_tool(() => {
+    result = run_lines([
+      "shelters n  # One shelter's enough.",
+      "# n: register name=Nobody",
+      "n: register name=O'Brien home=St.John's",
+      `n: register name="Pat O'Brien" note=#4412`,
+      "n: register name=D'Arcy",
+      "n: claim n-1 n-2 both in bed #12",
+      `n: claim n-2 n-3 her sister's word and "her mother's"`,
+      "n: find n-1",
+    ])
+    expect result.exit_code == 0 and result.stderr == ""
+    expect result.stdout.lines() == [
+      "n: registered n-1",
+      "n: registered n-2",
+      "n: registered n-3",
+      "n: claim n-4 says n-1 = n-2",
+      "n: claim n-5 says n-2 = n-3",
+      "n: group n-1, 3 registrations",
+      `n:   n-1: name "O'Brien", home "St.John's"`,
+      `n:   n-2: name "Pat O'Brien", note "#4412"`,
+      `n:   n-3: name "D'Arcy"`,
+      "n:   held together by:",
+      `n:     n-4: n-1 = n-2 "both in bed #12" (the only link)`,
+      `n:     n-5: n-2 = n-3 "her sister's word and her mother's" (the only link)`,
+    ]
+  })
+}
+
+test "a backslash is kept, unless it escapes a double quote or a backslash" with scenarios {
+  with_tool(() => {
+    result = run_lines([
+      "shelters n",
+      `n: register name="Ana \"Nita\" Silva" born=1980\ home=C\\D phone="1\2" note=A\B`,
+      "n: find n-1",
+      `n: correct n-1 note=5'4\"`,
+      "n: find n-1",
+    ])
+    expect result.exit_code == 0 and result.stderr == ""
+    expect result.stdout.lines() == [
+      "n: registered n-1",
+      "n: group n-1, 1 registration",
+      `n:   n-1: name "Ana \"Nita\" Silva", born "1980\\", home "C\\D", phone "1\\2", note "A\\B"`,
+      "n: n-2 corrects the note of n-1",
+      "n: group n-1, 1 registration",
+      `n:   n-1: name "Ana \"Nita\" Silva", born "1980\\", home "C\\D", phone "1\\2", note "5'4\""`,
+    ]
+  })
+}
+
+test "single quotes don't keep words together in a staff command" with scenarios {
+  with_tool(() => {
+    result =
+      run_lines(["shelters n", "n: register name=Bo", "n: register name='Ana Silva'", "n: groups"])
+    expect result.exit_code == 2 and result.stderr.contains("line 3")
+    expect result.stdout.lines() == ["n: registered n-1"]
+  })
+}
+
 test "the status shows a shelter that's down" with scenarios {
   with_tool(() => {
     expect run_lines(["shelters a b", "crash a", "status"]).stdout.lines() == [
