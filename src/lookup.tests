@@ -1,7 +1,10 @@
+import printf
 import random
 import shlex
+import unicode
 import ./changes { Change }
 import ./samples { correction, id, registration, replica_of, retraction, same_person }
+import ./script
 
 test "a lookup shows the whole group and its claims, in any order of arrival" (seed: u32) {
   var changes: List<Change> = [
@@ -109,6 +112,27 @@ test "whatever staff type is shown as one word, quoted as they'd type it" (piece
   expect shlex.split(list_groups(replica)[0])
     == ["group", "a-1:", "a-1", "{text},", "b-1", "(not", "received", "yet)"]
   expect shlex.split(find(Replica.new(), text)[0]) == ["nobody", "matches", text]
+}
+
+test "what's shown in quotes is saved as the same text if it's typed back" (
+  pieces: List<Piece>,
+  other: Text,
+) {
+  reason = pieces.map(piece => awkward_pieces[piece]).join("") + other + each("A", `\`, `"`)
+  name = unicode.trim(reason)  // A detail is saved without spaces at its ends.
+  replica = replica_of([
+    registration("a-1", name),
+    Change { id: id("a-2"), action: :same_person(id("a-1"), id("b-1"), reason) },
+  ])
+  lines = find(replica, "a-1")
+  shown_name = lines[1].trim_prefix("  a-1: name ")
+  shown_reason = lines[4].trim_prefix("    a-2: a-1 = b-1 ").trim_suffix(" (the only link)")
+  expect script.parse("a: register name={shown_name}")
+    == :staff("a", :submit(:register([(:name, printf.replace_control_chars(name))])))
+  expect script.parse("a: claim a-1 b-1 {shown_reason}") == :staff(
+    "a",
+    :submit(:same_person(id("a-1"), id("b-1"), printf.replace_control_chars(reason))),
+  )
 }
 
 type Record = Int where 1 <= it <= 5
