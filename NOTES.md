@@ -5,9 +5,6 @@
   it, since the shelter that made a wrong claim may have closed. The lookup says who retracted it.
 - **Does a chain count if a registration in the middle hasn't arrived yet?** Here it does. The claims
   stand, so the group is shown whole, with that member marked as not received.
-- **Should what staff type follow a shell's quoting?** Here it does, with no warning. So outside
-  quotes, `both in bed #12` is saved as `both in bed`, and `name=O'Brien home=St.John's` as one name,
-  `OBrien home=St.Johns`. The alternative is to treat ' and # as ordinary in staff's commands.
 - **Should a search look at more than names?** Here it doesn't, so someone with no name is only found
   by their id, and not by a phone number. Punctuation counts too, so `Silva, Ana` misses Ana Silva.
 
@@ -24,11 +21,16 @@
 7. When shelters edit the same detail without seeing each other's edit, neither value is lost.
 8. A value is never shown beside a correction that came after it, even if the corrections between
    them are late or lost.
+9. A detail or a reason that's shown in quotes, if typed back as shown, is saved as the same text,
+   control characters aside.
 
 ## Other rules that a user would notice
 - A registration needs one detail that isn't blank, but not a name, since some evacuees can't give one.
-- Details are free text, with the spaces at each end removed. Control characters are shown as �, and
-  a `"` or a `\` is shown with a `\` before it, as it's typed.
+- Details are free text, with the spaces at each end removed. Control characters, which include
+  direction marks and line separators, are shown as �. A `"` or a `\` is shown with a `\` before it,
+  as it's typed.
+- A staff command may be indented. Outside quotes, the spaces between the words of a reason or a
+  query become one space.
 - A shelter refuses to claim or correct anything but a registration that it holds, to link a
   registration to itself, and to retract anything but a claim that it holds and that still stands.
 - A shelter refuses a second claim about a pair while its own first one stands. After a retraction,

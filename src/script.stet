@@ -27,8 +27,13 @@ pub data Mistake { message: Text }
 
 // Returns none for a blank line or a comment.
 pub fn parse(line: Str) -> Command? {
-  words = shlex.split(line, skip_comments: true)
-    else fail Mistake { message: "a quote is left open" }
+  split = if is_for_staff(line) {
+    staff_words(line)
+  } else {
+    shlex.split(line, skip_comments: true)
+  }
+
+  words = split else fail Mistake { message: "a quote is left open" }
   if (try words.first()).strip_suffix(":") is some(shelter) {
     return :staff(parse_name(shelter), parse_staff_command(words[1..]))
   }
@@ -52,6 +57,38 @@ pub fn parse(line: Str) -> Command? {
       words.join(" "),
     )
   }
+}
+
+fn is_for_staff(line: Str) -> Bool {
+  line.trim_start().cut(':') is (name, some(_)) and ShelterName.of(name) is not none
+}
+
+// Staff type names and notes, so only double quotes are special, and a backslash only before a
+// double quote or another backslash. Returns none if a quote is left open.
+fn staff_words(line: Str) -> List<Text>? {
+  var words = List<Text>(), at = 0, is_in_word = false, is_quoted = false
+  chars = line.char_list()
+  while chars.get(at) is some(char) {
+    at += 1
+    if not is_quoted and char is ' ' | '\t' | '\n' | '\r' {
+      is_in_word = false
+      continue
+    }
+
+    if not is_in_word { words.push("") }
+    is_in_word = true
+    edit word = words[words.size - 1]
+    if char == '"' {
+      is_quoted = not is_quoted
+    } else if char == '\\' and chars.get(at) is some('"' | '\\') {
+      word.push_char(chars[at])
+      at += 1
+    } else {
+      word.push_char(char)
+    }
+  }
+
+  if is_quoted { none } else { words }
 }
 
 fn parse_staff_command(words: [Text]) -> StaffCommand {

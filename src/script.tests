@@ -31,7 +31,9 @@ test "mistakes are refused" {
     "shelters North",
     "partition a / a",
     "a:",
-    "a: register name=O'Brien",
+    `a: register name="O'Brien`,
+    "a: register name='Ana Silva'",
+    "a: groups  # not a comment",
     "a: register age=4",
     "a: register name=Ana name=Bo",
     "a: claim a-1",
