@@ -2,7 +2,7 @@ import printf
 import random
 import shlex
 import unicode
-import ./changes { Change }
+import ./changes { Change, Field }
 import ./samples { correction, id, registration, replica_of, retraction, same_person }
 import ./script
 
@@ -183,4 +183,99 @@ test "an id finds its group exactly when some change here shows that it's a regi
       expect find(replica, "{shelter}-{number}")[0].starts_with("nobody")
     }
   }
+}
+
+// A model of the search, from README.md's words. Each sign says what it counts as: its letters
+// without case or accents, a space, or - for punctuation.
+table Sign      | typed: Str          | counts_as: Str {
+  small_a       | "a"                 | "a"
+  capital_a     | "Á"                 | "a"
+  marks_on_a    | "a\u{331}\u{301}"   | "a"
+  small_b       | "b"                 | "b"
+  hindi_ka      | "क"                 | "k"
+  hindi_ki      | "कि"                | "ki"  // Its mark is a vowel, and not an accent.
+  digit         | "5"                 | "5"
+  arabic_digit  | "٣"                 | "3"
+  space         | " "                 | " "
+  wide_space    | "\u{3000}"          | " "
+  comma         | ","                 | "-"
+  apostrophe    | "’"                 | "-"
+  plus          | "+"                 | "-"
+  invisible     | "\u{200b}"          | "-"
+  mark_on_heart | "❤\u{fe0f}"         | "-"
+  mark_on_digit | "5\u{fe0f}\u{20e3}" | "5-"
+}
+
+fn typed(signs: [Sign]) -> Text { signs.map(sign => sign.typed).join("") }
+
+fn should_match(field: Field, value: [Sign], query: [Sign]) -> Bool {
+  text = value.map(sign => sign.counts_as).join("").replace("-", "")
+  spaced = query.map(sign => sign.counts_as).join("").replace("-", " ")
+  if spaced.is_blank() { return false }
+  match field {
+    :name | :home | :note => spaced.words().all(word => text.contains(word))
+    :phone | :born => text.replace(" ", "").contains(spaced.replace(" ", ""))
+  }
+}
+
+// Long queries would hardly ever match, so these are short.
+fn some_signs(edit rng: random.Rng, most: Size) -> List<Sign> {
+  List.filled_by(rng.between(0, most), _ => Sign.all[rng.below(Sign.all.size)])
+}
+
+test "a search finds exactly those who have or had a matching value in that detail" (seed: u32) {
+  var rng = random.new(seed), changes = List<Change>(), given = List<(Text, Field, List<Sign>)>()
+  for record in ["a-1", "b-1", "c-1"] {
+    var registered = List<(Field, Text)>()
+    for field in Field.all {
+      (first, second) = (some_signs(edit rng, 6), some_signs(edit rng, 6))
+      registered.push((field, typed(first)))
+      changes.push(correction("z-{changes.size + 1}", record, field, typed(second), []))
+      given.extend([(record, field, first), (record, field, second)])
+    }
+
+    changes.push(Change { id: id(record), action: :register(registered) })
+  }
+
+  replica = replica_of(changes)
+  for (prefix, field) in Field.all.map(field => ("{field.name}=", field)) + [("", Field.name)] {
+    signs = some_signs(edit rng, 4)
+    query = prefix + typed(signs)
+    matches = given.filter(one => one.1 == field and should_match(field, one.2, signs))
+    var expected =
+      Set.of(matches.map(one => one.0)).keys().flat_map(record => find(replica, record))
+    if expected.is_empty() { expected.push("nobody matches \"{query}\"") }
+    expect find(replica, query) == expected
+  }
+}
+
+fn has_letter_or_digit(text: Str) -> Bool {
+  text.chars.any(char => unicode.is_letter(char) or unicode.is_digit(char))
+}
+
+// The value is registered and then cleared at a-1, and is given by a correction at b-1.
+fn expect_found_by(field: Field, value: Str) {
+  replica = replica_of([
+    Change { id: id("a-1"), action: :register([(field, value)]) },
+    correction("a-2", "a-1", field, "", []),
+    registration("b-1", ""),
+    correction("b-2", "b-1", field, value, []),
+  ])
+  lines = find(replica, "{field.name}={value}")
+  if has_letter_or_digit(value) {
+    expect lines == find(replica, "a-1") + find(replica, "b-1")
+  } else {
+    expect lines.size == 1 and lines[0].starts_with("nobody matches")
+  }
+}
+
+test "any value with a letter or a digit finds its registration" (field: Field, value: Text) {
+  expect_found_by(field, value)
+}
+
+test "even one that looks like a query, or changes when it's composed or folded" {
+  expect_found_by(
+    each(Field.all),
+    each("a-1", "phone=5", "ᄀ-ᅡ", "и-\u{306}", "=\u{338}a", "ΟΔΟΣ-Σ", "ـ", "ʻ", "ʼ-ʼ", "\u{301}"),
+  )
 }
