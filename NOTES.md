@@ -5,8 +5,6 @@
   it, since the shelter that made a wrong claim may have closed. The lookup says who retracted it.
 - **Does a chain count if a registration in the middle hasn't arrived yet?** Here it does. The claims
   stand, so the group is shown whole, with that member marked as not received.
-- **Should a search look at more than names?** Here it doesn't, so someone with no name is only found
-  by their id, and not by a phone number. Punctuation counts too, so `Silva, Ana` misses Ana Silva.
 
 ## Rules that must always hold
 1. Two registrations are in one group exactly when a chain of standing claims links them. So a
@@ -23,6 +21,8 @@
    them are late or lost.
 9. A detail or a reason that's shown in quotes, if typed back as shown, is saved as the same text,
    control characters aside.
+10. Searching a detail for a value that a registration has or had, with a letter or digit in it,
+    finds that registration's group.
 
 ## Other rules that a user would notice
 - A registration needs one detail that isn't blank, but not a name, since some evacuees can't give one.
@@ -37,8 +37,10 @@
   it can claim the pair again, under a new id. Another shelter's claim never stops it from making one.
 - A group's name is its first id, by shelter name and then number, so it can change when groups
   merge or split. A registration's id never changes.
-- A search matches a name that contains every word of the query, ignoring case and accents. Names
-  that have since been corrected count too.
+- In a search, a digit is 0 to 9 in any script, so ² and Ⅷ are punctuation. The letters ʼ and ʻ, which
+  look like apostrophes, are ignored as accents are, unless the text has no other letter or digit.
+- An id that isn't known to be a registration's is searched for as a name, so `find n-9` has the
+  words n and 9.
 - A registration's id finds its group, and no names, as soon as a claim or a correction about it has
   arrived. Its details are only shown once it has arrived itself.
 - A lookup also lists the retracted claims that name any member of the group.

@@ -1,9 +1,8 @@
 // Personal details. A correction replaces the values that its author saw, and all that came before
 // those. So if two shelters correct a detail at once, both values are shown until someone who sees
 // both corrects it again.
-import text_search
-import unicode
 import ./changes { Action, Field, Id }
+import ./matching { Query }
 import ./replica { Replica }
 
 spec fn corrects(changes: Map<Id, Action>, id: Id, record: Id, field: Field) -> Bool {
@@ -155,14 +154,12 @@ fn value_given(replica: Replica, id: Id, field: Field) -> Text? {
   }
 }
 
-// The registrations with a name that contains every word of the query, ignoring case and accents.
-// Earlier names count, since a relative may know only the spelling that was corrected.
-pub fn search(replica: Replica, query: Str) -> List<Id> {
-  words = unicode.words(query).map(word => unicode.nfc(word))
+// The registrations that match in the query's detail. Earlier values count, since a relative may
+// know only the spelling or the number that was corrected.
+pub fn search(replica: Replica, query: Query) -> List<Id> {
   var found = Set<Id>()
   for id, action in replica.changes {
-    name = unicode.nfc(value_given(replica, id, :name) else continue)
-    if words.all(word => text_search.contains(name, word)) {
+    if value_given(replica, id, query.field) is some(value) and query.matches(value) {
       found.add(if action is :correct(correction) { correction.record } else { id })
     }
   }

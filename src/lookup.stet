@@ -4,6 +4,7 @@ import ./changes { Field, Id }
 import ./details
 import ./evidence { Claim }
 import ./groups { Group }
+import ./matching { Query }
 import ./replica { Replica }
 
 // One line for each group.
@@ -16,16 +17,25 @@ pub fn list_groups(replica: Replica) -> List<Text> {
   })
 }
 
-// The whole story of each group that matches a registration's id, or part of a name.
+// The whole story of each group that matches a registration's id, or a search of one detail.
 pub fn find(replica: Replica, query: Str) -> List<Text> {
   records = if Id.parse(query) is some(id) and replica.knows_of_registration(id) {
     List.filled(1, id)
   } else {
-    details.search(replica, query)
+    details.search(replica, read_query(query))
   }
 
   if records.is_empty() { return ["nobody matches {quoted(query)}"] }
   groups.groups_of(replica, records).flat_map(group => describe_group(replica, group))
+}
+
+// It's for a name, unless it begins with a detail, as in phone=555.
+fn read_query(query: Str) -> Query {
+  if query.cut('=') is (name, some(rest)) and Field.from_name(name) is some(field) {
+    return Query.new(field, rest)
+  }
+
+  Query.new(:name, query)
 }
 
 fn describe_group(replica: Replica, group: Group) -> List<Text> {

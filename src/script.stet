@@ -112,7 +112,7 @@ fn parse_staff_command(words: [Text]) -> StaffCommand {
     ["groups"] => :groups
     else => fail expected(
       "register FIELD=VALUE..., correct ID FIELD=VALUE, claim ID ID [REASON], retract ID, "
-        + "find NAME-OR-ID or groups",
+        + "find NAME-OR-ID, find FIELD=VALUE or groups",
       words.join(" "),
     )
   }
