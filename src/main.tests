@@ -248,6 +248,41 @@ test "a date of birth is found whatever its separators, but only in the same ord
   })
 }
 
+test "a partition replaces the one before it" with scenarios {
+  with_tool(() => {
+    result = run_lines([
+      "shelters a b c",
+      "partition a / b",
+      "partition c",
+      "a: register name=Ana",
+      "settle",
+      "b: groups",
+      "c: groups",
+    ])
+    expect result.exit_code == 0 and result.stderr == ""
+    expect result.stdout.lines()
+      == ["a: registered a-1", `b: group a-1: a-1 "Ana"`, "c: no registrations"]
+  })
+}
+
+test "a fourth part is as separate as the first three" with scenarios {
+  with_tool(() => {
+    result = run_lines([
+      "shelters a b c d",
+      "partition a / b / c / d",
+      "c: register name=Ana",
+      "wait 50",
+      "d: groups",
+      "heal",
+      "settle",
+      "d: groups",
+    ])
+    expect result.exit_code == 0 and result.stderr == ""
+    expect result.stdout.lines()
+      == ["c: registered c-1", "d: no registrations", `d: group c-1: c-1 "Ana"`]
+  })
+}
+
 test "the status shows a shelter that's down" with scenarios {
   with_tool(() => {
     expect run_lines(["shelters a b", "crash a", "status"]).stdout.lines() == [
