@@ -23,6 +23,7 @@
    control characters aside.
 10. Searching a detail for a value that a registration has or had, with a letter or digit in it,
     finds that registration's group.
+11. Shelters reach each other exactly when the latest partition puts them together.
 
 ## Other rules that a user would notice
 - A registration needs one detail that isn't blank, but not a name, since some evacuees can't give one.

@@ -4,7 +4,7 @@ import random
 import ./changes { Action, Change, Id, ShelterName }
 import ./disk { Percent }
 import ./journal { PowerCut }
-import ./network { Conditions, Network }
+import ./network { Conditions, Network, are_distinct, are_together }
 import ./node { Node, Refusal, Request, carries, is_as_asked }
 import ./replica { was_retracted }
 import ./shelter { Event, Shelter, ShelterIsDown, Transmitter, brings }
@@ -30,6 +30,9 @@ pub type Simulation {
 
   // No disk ever loses or alters one. So no id ever names two changes.
   claim every method { keeps_all(old @shelters, @shelters) }
+
+  // A partition lasts until the next one, through any crashes and changes of conditions.
+  claim every method except [partition] { @network.parts == old @network.parts }
 
 spec fn is_authentic(shelters: Map<ShelterName, Shelter>, change: Change) -> Bool {
   shelters.get(change.id.shelter) is some(author) and author.on_disk(change.id) == change.action
@@ -125,7 +128,17 @@ pub fn Simulation.set_conditions(edit self, conditions: Conditions) {
   @network.conditions = conditions
 }
 
-pub fn Simulation.partition(edit self, parts: [List<ShelterName>]) { @network.partition(parts) }
+pub fn Simulation.partition(edit self, parts: [List<ShelterName>]) {
+  claim if are_distinct(parts) {
+    every one: ShelterName {
+      every another: ShelterName {
+        @network.connects(one, another) == are_together(parts, one, another)
+      }
+    }
+  }
+
+  @network.partition(parts)
+}
 
 // The shelter loses all that isn't on its disk. It stays down until that tick, or a restart.
 pub fn Simulation.crash(edit self, name: ShelterName, back_at: Int? = none) {
