@@ -154,11 +154,34 @@ fn value_given(replica: Replica, id: Id, field: Field) -> Text? {
   }
 }
 
+// This change registers or corrects that record, with a value in the query's detail that matches.
+spec fn gives_match(id: Id, action: Action, record: Id, query: Query) -> Bool {
+  match action {
+    :register(given) => id == record
+      and given.first_where(detail => detail.0 == query.field) is some(detail)
+      and query.matches(detail.1)
+    :correct(made) =>
+      made.record == record and made.field == query.field and query.matches(made.value)
+    :same_person(_, _, _) | :retract(_) => false
+  }
+}
+
 // The registrations that match in the query's detail. Earlier values count, since a relative may
 // know only the spelling or the number that was corrected.
 pub fn search(replica: Replica, query: Query) -> List<Id> {
+  claim every record: Id {
+    result.has(record)
+      == any id, action in replica.changes { gives_match(id, action, record, query) }
+  }
+
   var found = Set<Id>()
   for id, action in replica.changes {
+    invariant every record: Id {
+      found.has(record) == any done, made in replica.changes {
+        not _rest.has(done) and gives_match(done, made, record, query)
+      }
+    }
+
     if value_given(replica, id, query.field) is some(value) and query.matches(value) {
       found.add(if action is :correct(correction) { correction.record } else { id })
     }
