@@ -1,10 +1,7 @@
 # Notes
 
 ## Open questions
-- **Who may retract a claim?** The spec says "staff". Here any shelter that holds a claim may retract
-  it, since the shelter that made a wrong claim may have closed. The lookup says who retracted it.
-- **Does a chain count if a registration in the middle hasn't arrived yet?** Here it does. The claims
-  stand, so the group is shown whole, with that member marked as not received.
+None.
 
 ## Rules that must always hold
 1. Two registrations are in one group exactly when a chain of standing claims links them. So a
@@ -34,6 +31,9 @@
   query become one space.
 - A shelter refuses to claim or correct anything but a registration that it holds, to link a
   registration to itself, and to retract anything but a claim that it holds and that still stands.
+- Any shelter that holds a claim may retract it. The lookup says who did.
+- A chain counts through a registration that hasn't arrived. The group is shown whole, with that
+  member marked as not received.
 - A shelter refuses a second claim about a pair while its own first one stands. After a retraction,
   it can claim the pair again, under a new id. Another shelter's claim never stops it from making one.
 - A group's name is its first id, by shelter name and then number, so it can change when groups
