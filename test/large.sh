@@ -30,6 +30,16 @@ expect_lines out 100000 'another chain also links them'
 expect_lines out 2 'are still linked by other claims'
 expect_lines out 3 '200,002 changes, 2 groups'
 
+# A name or a phone number picks one person out of 100,000.
+awk 'BEGIN {
+  print "shelters a"
+  for (i = 100001; i <= 200000; i++) print "a: register name=Ana-" i " phone=555/" i
+  print "a: find 154321, ana\na: find phone=(555) 154-321"
+}' > crowd
+"$PROGRAM" run crowd > out
+expect_lines out 2 'a: group'
+expect_lines out 2 'name "Ana-154321", phone "555/154321"'
+
 "$PROGRAM" drill --shelters 10 --steps 5000 > drill
 grep 'the running shelters' drill | tail -n 1 > verdict
 expect_lines verdict 1 'the same groups'
