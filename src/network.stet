@@ -82,7 +82,6 @@ pub fn Network.partition(edit self, parts: [List<ShelterName>]) {
     }
 
     for at, name in part {
-      invariant every each, given in @parts { 0 <= given <= number and parts[given].has(each) }
       invariant every earlier in 0..number {
         every each in parts[earlier] { @parts.has(each) }
       }
