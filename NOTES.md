@@ -1,7 +1,8 @@
 # Notes
 
 ## Open questions
-None.
+- **Are ʼ and ʻ letters, in a search?** Unicode says so, but they look like apostrophes, and some
+  keyboards type them for one. Here they're ignored, so `oneil` and `O'Neil` both find OʼNeil.
 
 ## Rules that must always hold
 1. Two registrations are in one group exactly when a chain of standing claims links them. So a
@@ -38,8 +39,8 @@ None.
   it can claim the pair again, under a new id. Another shelter's claim never stops it from making one.
 - A group's name is its first id, by shelter name and then number, so it can change when groups
   merge or split. A registration's id never changes.
-- In a search, a digit is 0 to 9 in any script, so ² and Ⅷ are punctuation. The letters ʼ and ʻ, which
-  look like apostrophes, are ignored as accents are, unless the text has no other letter or digit.
+- In a search, a digit is 0 to 9 in any script, so ² and Ⅷ are punctuation. The letters ʼ and ʻ are
+  ignored as accents are, unless the text has no other letter or digit.
 - An id that isn't known to be a registration's is searched for as a name, so `find n-9` has the
   words n and 9.
 - A registration's id finds its group, and no names, as soon as a claim or a correction about it has
