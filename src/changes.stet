@@ -6,7 +6,7 @@ pub type ShelterName = Text where is_shelter_name(it)
 // Each shelter numbers its own changes from 1, so it needs nobody's help to pick an id.
 pub type Serial = Int where it >= 1
 
-// Names a change. A registration or a claim goes by the id of the change that made it.
+// Names a change. A registration, a claim or a denial goes by the id of the change that made it.
 pub data Id { shelter: ShelterName, serial: Serial }
 
 Id is Ordered
@@ -21,8 +21,9 @@ pub type Field = name | born | home | phone | note
 pub type Action =
   | register(details: List<(Field, Text)>)
   | same_person(first: Id, second: Id, reason: Text)
-  | retract(claim_id: Id)
+  | retract(claim_id: Id)  // It may name a denial too.
   | correct(Correction)
+  | different_people(first: Id, second: Id, reason: Text)  // A denial.
 
 // A new value for one detail of a registration. An empty value clears the detail.
 pub data Correction {
@@ -49,11 +50,11 @@ pub fn Id.parse(text: Str) -> Id? {
   Id { shelter: try ShelterName.of(shelter), serial: try Serial.of(serial) }
 }
 
-// The registrations or the claim that this action is about.
+// The registrations, the claim or the denial that this action is about.
 pub fn Action.subjects(self) -> List<Id> {
   match self {
     :register(_) => []
-    :same_person(first, second, _) => [first, second]
+    :same_person(first, second, _) | :different_people(first, second, _) => [first, second]
     :retract(claim_id) => [claim_id]
     :correct(correction) => [correction.record]
   }

@@ -150,7 +150,7 @@ fn value_given(replica: Replica, id: Id, field: Field) -> Text? {
   match try replica.changes.get(id) {
     :register(details) => (try details.first_where(detail => detail.0 == field)).1
     :correct(correction) => if correction.field == field { correction.value } else { none }
-    :same_person(_, _, _) | :retract(_) => none
+    :same_person(_, _, _) | :different_people(_, _, _) | :retract(_) => none
   }
 }
 
@@ -162,7 +162,7 @@ spec fn gives_match(id: Id, action: Action, record: Id, query: Query) -> Bool {
       and query.matches(detail.1)
     :correct(made) =>
       made.record == record and made.field == query.field and query.matches(made.value)
-    :same_person(_, _, _) | :retract(_) => false
+    :same_person(_, _, _) | :different_people(_, _, _) | :retract(_) => false
   }
 }
 

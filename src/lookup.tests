@@ -3,7 +3,7 @@ import random
 import shlex
 import unicode
 import ./changes { Change, Field }
-import ./samples { correction, id, registration, replica_of, retraction, same_person }
+import ./samples { correction, denial, id, registration, replica_of, retraction, same_person }
 import ./script
 
 test "a lookup shows the whole group and its claims, in any order of arrival" (seed: u32) {
@@ -141,6 +141,7 @@ type Arrival =
   | registration(Record)
   | same_person(Record, Record)
   | retracted_claim(Record, Record)
+  | denial(Record, Record)
   | correction(Record)
   | retraction_alone
 
@@ -157,6 +158,10 @@ test "an id finds its group exactly when some change here shows that it's a regi
       }
       :same_person(first, second) | :retracted_claim(first, second) => {
         changes.push(same_person(own_id, "r-{first}", "r-{second}"))
+        records.extend([first, second])
+      }
+      :denial(first, second) => {
+        changes.push(denial(own_id, "r-{first}", "r-{second}"))
         records.extend([first, second])
       }
       :correction(record) => {

@@ -60,6 +60,45 @@ test "refusals and outages are answers, and the script goes on" with scenarios {
   })
 }
 
+test "a denial is spread, refused and retracted as a claim is, and changes no group"
+    with scenarios {
+  with_tool(() => {
+    result = run_lines([
+      "shelters a b",
+      "a: register name=Ana",
+      "a: register name=Anna",
+      "a: claim a-1 a-2",
+      "a: deny a-1 a-2 his mother",
+      "a: deny a-2 a-1",
+      "a: deny a-1 a-1",
+      "b: deny a-1 a-2",
+      "settle",
+      "restart b",
+      "b: deny a-2 a-1",
+      "b: groups",
+      "b: retract a-4",
+      "b: retract a-4",
+      "settle",
+      "a: deny a-1 a-2",
+    ])
+    expect result.exit_code == 0 and result.stderr == ""
+    expect result.stdout.lines() == [
+      "a: registered a-1",
+      "a: registered a-2",
+      "a: claim a-3 says a-1 = a-2",
+      "a: denial a-4 says a-1 != a-2",
+      "a: refused: this shelter already claims that, in a-4",
+      "a: refused: a claim needs two different registrations",
+      "b: refused: this shelter has no registration a-1",
+      "b: denial b-1 says a-2 != a-1",
+      `b: group a-1: a-1 "Ana", a-2 "Anna"`,
+      "b: b-2 retracts a-4",
+      "b: refused: a-4 is already retracted",
+      "a: denial a-5 says a-1 != a-2",
+    ]
+  })
+}
+
 test "a value that was corrected twice isn't in conflict if the first correction is lost"
     with scenarios {
   with_tool(() => {

@@ -16,7 +16,17 @@ import ./simulation { Simulation }
 const names: List<ShelterName> = ["a", "b", "c", "d"]
 const fields: List<Field> = [:name, :phone]
 
-type Step = register | same_person | retract | correct | crash | tear | restart | partition | wait
+type Step =
+  | register
+  | same_person
+  | deny
+  | retract
+  | correct
+  | crash
+  | tear
+  | restart
+  | partition
+  | wait
 
 // The model: every registration starts alone, and each standing claim merges two groups.
 fn expected_groups(changes: Map<Id, Action>) -> List<List<Id>> {
@@ -79,10 +89,12 @@ fn expected_outcome(
   match request {
     :register(given) if given.all(detail => detail.1.trim() == "") => :refused(:no_details)
     :register(given) => :made(:register(given))
-    :same_person(record, _, _) | :correct(record, _, _) if not records.has(record) =>
+    :same_person(record, _, _) | :different_people(record, _, _) | :correct(record, _, _)
+      if not records.has(record) => :refused(:unknown_registration(record))
+    :same_person(_, record, _) | :different_people(_, record, _) if not records.has(record) =>
       :refused(:unknown_registration(record))
-    :same_person(_, record, _) if not records.has(record) => :refused(:unknown_registration(record))
-    :same_person(first, second, _) if first == second => :refused(:same_registration)
+    :same_person(first, second, _) | :different_people(first, second, _) if first == second =>
+      :refused(:same_registration)
     :same_person(first, second, reason) => {
       for id in standing {
         :same_person(a, b, _) = changes[id] else continue
@@ -93,8 +105,19 @@ fn expected_outcome(
 
       :made(:same_person(first, second, reason))
     }
-    :retract(id) if changes.get(id) is not some(:same_person(_, _, _)) =>
-      :refused(:unknown_claim(id))
+    :different_people(first, second, reason) => {
+      for id in standing {
+        :different_people(a, b, _) = changes[id] else continue
+        if id.shelter == name and Set.of([a, b]) == Set.of([first, second]) {
+          return :refused(:already_claimed(id))
+        }
+      }
+
+      :made(:different_people(first, second, reason))
+    }
+    :retract(id)
+      if changes.get(id) is not some(:same_person(_, _, _) | :different_people(_, _, _)) =>
+        :refused(:unknown_claim(id))
     :retract(id) if not standing.has(id) => :refused(:already_retracted(id))
     :retract(id) => :made(:retract(id))
     :correct(record, field, value) => {
@@ -127,7 +150,12 @@ fn World.take_step(edit self, number: Int) {
     }
     :same_person =>
       @ask(name, :same_person(record, @any_id(action => action is :register(_)), "{number}"))
-    :retract => @ask(name, :retract(@any_id(action => action is :same_person(_, _, _))))
+    :deny =>
+      @ask(name, :different_people(record, @any_id(action => action is :register(_)), "{number}"))
+    :retract => {
+      made = @any_id(action => action is :same_person(_, _, _) | :different_people(_, _, _))
+      @ask(name, :retract(made))
+    }
     :correct => @ask(name, :correct(record, field, "{number}"))
     :crash => if @rng.below(3) == 0 {
       @simulation.crash(name)

@@ -26,6 +26,7 @@ pub port Radio {
 pub type Request =
   | register(details: List<(Field, Text)>)
   | same_person(first: Id, second: Id, reason: Text)
+  | different_people(first: Id, second: Id, reason: Text)
   | retract(claim_id: Id)
   | correct(record: Id, field: Field, value: Text)
 
@@ -56,24 +57,47 @@ pub type Node {
       and every id, action in old @replica.changes { @replica.changes.get(id) == action }
   }
 
-// A claim by this shelter about the pair, in either order, that hasn't been retracted.
-spec fn is_own_claim(changes: Map<Id, Action>, name: Str, id: Id, one: Id, another: Id) -> Bool {
-  id.shelter == name
-    and changes.get(id) is some(:same_person(first, second, _))
-    and ((first == one and second == another) or (first == another and second == one))
-    and not was_retracted(changes, id)
+// What staff can say about a pair of registrations.
+type Verdict = same | different
+
+// This shelter has said that about the pair, in either order, and it hasn't been retracted.
+spec fn is_own_verdict(
+  changes: Map<Id, Action>,
+  name: Str,
+  id: Id,
+  verdict: Verdict,
+  one: Id,
+  another: Id,
+) -> Bool {
+  id.shelter == name and not was_retracted(changes, id) and match (verdict, changes.get(id)) {
+    (:same, some(:same_person(first, second, _)))
+      | (:different, some(:different_people(first, second, _))) =>
+        (first == one and second == another) or (first == another and second == one)
+    else => false
+  }
+}
+
+spec fn is_new_verdict(
+  changes: Map<Id, Action>,
+  name: Str,
+  verdict: Verdict,
+  first: Id,
+  second: Id,
+) -> Bool {
+  changes.get(first) is some(:register(_))
+    and changes.get(second) is some(:register(_))
+    and first != second
+    and not any id: Id { is_own_verdict(changes, name, id, verdict, first, second) }
 }
 
 // The requests that a shelter which holds these changes has to accept. NOTES.md lists the others.
 spec fn is_valid(changes: Map<Id, Action>, name: Str, request: Request) -> Bool {
   match request {
     :register(given) => any detail in given { not detail.1.is_blank() }
-    :same_person(first, second, _) => changes.get(first) is some(:register(_))
-      and changes.get(second) is some(:register(_))
-      and first != second
-      and not any id: Id { is_own_claim(changes, name, id, first, second) }
-    :retract(id) =>
-      changes.get(id) is some(:same_person(_, _, _)) and not was_retracted(changes, id)
+    :same_person(first, second, _) => is_new_verdict(changes, name, :same, first, second)
+    :different_people(first, second, _) => is_new_verdict(changes, name, :different, first, second)
+    :retract(id) => changes.get(id) is some(:same_person(_, _, _) | :different_people(_, _, _))
+      and not was_retracted(changes, id)
     :correct(record, _, _) => changes.get(record) is some(:register(_))
   }
 }
@@ -84,6 +108,7 @@ pub spec fn is_as_asked(changes: Map<Id, Action>, request: Request, action: Acti
   match request {
     :register(given) => action == :register(given)
     :same_person(first, second, reason) => action == :same_person(first, second, reason)
+    :different_people(first, second, reason) => action == :different_people(first, second, reason)
     :retract(id) => action == :retract(id)
     :correct(record, field, value) => action is :correct(made)
       and made.record == record
@@ -270,14 +295,16 @@ fn Node.action_for(self, request: Request) -> Action {
       :register(given)
     }
     :same_person(first, second, reason) => {
-      @check_registered(first)
-      @check_registered(second)
-      if first == second { fail Refusal.same_registration }
-      if @own_claim(first, second) is some(id) { fail Refusal.already_claimed(id) }
+      @check_verdict(:same, first, second)
       :same_person(first, second, reason)
     }
+    :different_people(first, second, reason) => {
+      @check_verdict(:different, first, second)
+      :different_people(first, second, reason)
+    }
     :retract(claim_id) => {
-      if @replica.changes.get(claim_id) is not some(:same_person(_, _, _)) {
+      if @replica.changes.get(claim_id)
+          is not some(:same_person(_, _, _) | :different_people(_, _, _)) {
         fail Refusal.unknown_claim(claim_id)
       }
 
@@ -296,18 +323,39 @@ fn Node.check_registered(self, record: Id) {
   if not @replica.has_registration(record) { fail Refusal.unknown_registration(record) }
 }
 
-// This shelter's standing claim about a pair. A second would outlast a retraction of the first, to
-// the surprise of staff who had only asked again after a crash.
-fn Node.own_claim(self, first: Id, second: Id) -> Id? {
+fn Node.check_verdict(self, verdict: Verdict, first: Id, second: Id) {
+  claim succeeds == is_new_verdict(@replica.changes, @name, verdict, first, second)
+
+  @check_registered(first)
+  @check_registered(second)
+  if first == second { fail Refusal.same_registration }
+  if @own_verdict(verdict, first, second) is some(id) { fail Refusal.already_claimed(id) }
+}
+
+// This shelter's standing claim, or denial, about a pair. A second would outlast a retraction of
+// the first, to the surprise of staff who had only asked again after a crash.
+fn Node.own_verdict(self, verdict: Verdict, first: Id, second: Id) -> Id? {
   proved require first != second
-  claim if result is some(id) { is_own_claim(@replica.changes, @name, id, first, second) }
+  claim if result is some(id) {
+    is_own_verdict(@replica.changes, @name, id, verdict, first, second)
+  }
+
   claim every id: Id {
-    if is_own_claim(@replica.changes, @name, id, first, second) { result is not none }
+    if is_own_verdict(@replica.changes, @name, id, verdict, first, second) { result is not none }
   }
 
   @replica.changes_about(first).first_where(id => {
     id.shelter == @name
+      and verdict_of(@replica.changes[id]) == verdict
       and @replica.changes[id].subjects().has(second)
       and not @replica.is_retracted(id)
   })
+}
+
+fn verdict_of(action: Action) -> Verdict? {
+  match action {
+    :same_person(_, _, _) => :same
+    :different_people(_, _, _) => :different
+    :register(_) | :retract(_) | :correct(_) => none
+  }
 }

@@ -4,7 +4,7 @@ import ./changes { Action, Change, Id }
 
 pub type Replica {
   pub readonly changes: Map<Id, Action> = Map(),
-  // For each registration or claim, the changes that are about it. It needn't have arrived itself.
+  // For each registration, claim or denial, the changes about it. It needn't have arrived itself.
   by_subject: Map<Id, List<Id>> = Map(),
 }
   claim every subject: Id {
@@ -21,7 +21,8 @@ spec fn is_indexed(index: Map<Id, List<Id>>, subject: Id, id: Id) -> Bool {
 pub spec fn is_about(action: Action, subject: Id) -> Bool {
   match action {
     :register(_) => false
-    :same_person(first, second, _) => subject == first or subject == second
+    :same_person(first, second, _) | :different_people(first, second, _) =>
+      subject == first or subject == second
     :retract(claim_id) => subject == claim_id
     :correct(correction) => subject == correction.record
   }
@@ -84,7 +85,7 @@ fn add_to_index(edit index: Map<Id, List<Id>>, change: Change) {
   }
 }
 
-// The ids of the changes that are about this registration or claim, in the order that they arrived.
+// The ids of the changes about this registration, claim or denial, in the order that they arrived.
 pub fn Replica.changes_about(self, subject: Id) -> [Id] {
   claim every id: Id {
     result.has(id) == (@changes.get(id) is some(action) and is_about(action, subject))
@@ -103,8 +104,9 @@ pub fn Replica.has_registration(self, record: Id) -> Bool {
   @changes.get(record) is some(:register(_))
 }
 
-// The registration has arrived, or a claim or a correction about it has.
+// The registration has arrived, or a claim, a denial or a correction about it has.
 pub fn Replica.knows_of_registration(self, record: Id) -> Bool {
-  @has_registration(record)
-    or @changes_about(record).any(id => @changes[id] is :same_person(_, _, _) | :correct(_))
+  @has_registration(record) or @changes_about(record).any(id => {
+    @changes[id] is :same_person(_, _, _) | :different_people(_, _, _) | :correct(_)
+  })
 }

@@ -12,6 +12,10 @@ pub fn same_person(own_id: Str, first: Str, second: Str) -> Change {
   Change { id: id(own_id), action: :same_person(id(first), id(second), "") }
 }
 
+pub fn denial(own_id: Str, first: Str, second: Str) -> Change {
+  Change { id: id(own_id), action: :different_people(id(first), id(second), "") }
+}
+
 pub fn retraction(own_id: Str, claim_id: Str) -> Change {
   Change { id: id(own_id), action: :retract(id(claim_id)) }
 }

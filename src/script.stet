@@ -107,12 +107,14 @@ fn parse_staff_command(words: [Text]) -> StaffCommand {
     }
     ["claim", first, second, ..] =>
       :submit(:same_person(parse_id(first), parse_id(second), words[3..].join(" ")))
+    ["deny", first, second, ..] =>
+      :submit(:different_people(parse_id(first), parse_id(second), words[3..].join(" ")))
     ["retract", claim_id] => :submit(:retract(parse_id(claim_id)))
     ["find", _, ..] => :find(unicode.trim(words[1..].join(" ")))
     ["groups"] => :groups
     else => fail expected(
-      "register FIELD=VALUE..., correct ID FIELD=VALUE, claim ID ID [REASON], retract ID, "
-        + "find NAME-OR-ID, find FIELD=VALUE or groups",
+      "register FIELD=VALUE..., correct ID FIELD=VALUE, claim ID ID [REASON], "
+        + "deny ID ID [REASON], retract ID, find NAME-OR-ID, find FIELD=VALUE or groups",
       words.join(" "),
     )
   }

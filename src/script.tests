@@ -7,6 +7,7 @@ test parse {
   `a: register name=" Ana Silva" born=1980` => :staff("a", :submit(:register([(:name, "Ana Silva"), (:born, "1980")])))
   "a: correct b-1 phone="                   => :staff("a", :submit(:correct(id("b-1"), :phone, "")))
   "a: claim a-1 b-1 same scar"              => :staff("a", :submit(:same_person(id("a-1"), id("b-1"), "same scar")))
+  "a: deny a-1 b-1"                         => :staff("a", :submit(:different_people(id("a-1"), id("b-1"), "")))
   "a: retract a-2"                          => :staff("a", :submit(:retract(id("a-2"))))
   "a: find ana silva"                       => :staff("a", :find("ana silva"))
   "partition a b / c"                       => :partition([["a", "b"], ["c"]])
@@ -37,6 +38,7 @@ test "mistakes are refused" {
     "a: register age=4",
     "a: register name=Ana name=Bo",
     "a: claim a-1",
+    "a: deny a-1",
     "a: retract 3",
     "network loss=101",
     "network speed=1",
@@ -106,6 +108,8 @@ test "every staff command keeps the text that was typed" (first: List<Part>, sec
     == :staff("a", :submit(:correct(id("a-1"), :note, note)))
   expect parse("{start}claim a-1 b-1 {one.0} {another.0}")
     == :staff("a", :submit(:same_person(id("a-1"), id("b-1"), both)))
+  expect parse("{start}deny a-1 b-1 {one.0} {another.0}")
+    == :staff("a", :submit(:different_people(id("a-1"), id("b-1"), both)))
   expect parse("{start}find {one.0} {another.0}") == :staff("a", :find(unicode.trim(both)))
 
   // A backslash doesn't join two words, and can end a line.

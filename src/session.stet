@@ -88,10 +88,12 @@ fn describe_change(replica: Replica, request: Request, id: Id) -> Text {
   match request {
     :register(_) => "registered {id}"
     :same_person(first, second, _) => "claim {id} says {first} = {second}"
+    :different_people(first, second, _) => "denial {id} says {first} != {second}"
     :correct(record, field, _) => "{id} corrects the {field.name} of {record}"
     :retract(claim_id) => {
+      // Retracting a denial changes no group, so there's no more to say.
       :same_person(first, second, _) =
-        replica.changes[claim_id] else panic("only a claim is retracted")
+        replica.changes[claim_id] else return "{id} retracts {claim_id}"
       is_whole = groups.group_of(replica, first).members.has(second)
       outcome = if is_whole {
         "are still linked by other claims"
