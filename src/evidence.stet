@@ -1,6 +1,8 @@
-// Explains a group: the claims about its members, and which of them it can't do without.
+// Explains a group: the claims about its members, which of them it can't do without, and which go
+// against a denial.
 import graph
 import ./changes { Id }
+import ./denials { Denial }
 import ./groups { Group }
 import ./replica { Replica }
 
@@ -17,8 +19,7 @@ type Edge { ends: (Size, Size), claim_at: Size }
 // Every claim that names a member of the group, in order of their ids.
 pub fn claims_about(replica: Replica, group: Group) -> List<Claim> {
   ids = Set.of(group.members.flat_map(member => copy replica.changes_about(member))).keys().sorted()
-  var position = Map<Id, Size>()
-  for at, member in group.members { position[member] = at }
+  position = positions_in(group)
 
   var claims = List<Claim>(), edges = List<Edge>()
   for id in ids {
@@ -35,6 +36,23 @@ pub fn claims_about(replica: Replica, group: Group) -> List<Claim> {
 
   for at in claims_on_cycles(group.members.size, edges) { claims[at].status = :backed_up }
   claims
+}
+
+fn positions_in(group: Group) -> Map<Id, Size> {
+  var position = Map<Id, Size>()
+  for at, member in group.members { position[member] = at }
+  position
+}
+
+// For each member, its edges in order, each as the member that it leads to and its claim.
+fn exits_of(member_count: Size, edges: [Edge]) -> List<List<(Size, Size)>> {
+  var exits = List.filled(member_count, List<(Size, Size)>())
+  for edge in edges {
+    exits[edge.ends.0].push((edge.ends.1, edge.claim_at))
+    exits[edge.ends.1].push((edge.ends.0, edge.claim_at))
+  }
+
+  exits
 }
 
 // A spanning tree's entry for one member. A parent always has a lower rank than its children.
@@ -65,12 +83,7 @@ fn claims_on_cycles(member_count: Size, edges: [Edge]) -> List<Size> {
 
 // Ranks the members breadth first. Returns each member's rank, and each rank's branch.
 fn spanning_tree(member_count: Size, edges: [Edge]) -> (Map<Size, Size>, List<Branch>) {
-  var exits = List.filled(member_count, List<(Size, Size)>())
-  for edge in edges {
-    exits[edge.ends.0].push((edge.ends.1, edge.claim_at))
-    exits[edge.ends.1].push((edge.ends.0, edge.claim_at))
-  }
-
+  exits = exits_of(member_count, edges)
   var rank = Map<Size, Size>(), pending = Deque<Size>()
   var tree: List<Branch> = [Branch { parent_rank: 0, claim_at: none }]
   rank[0] = 0
@@ -85,4 +98,67 @@ fn spanning_tree(member_count: Size, edges: [Edge]) -> (Map<Size, Size>, List<Br
   }
 
   (rank, tree)
+}
+
+pub type DenialStatus =
+  | kept_apart
+  | disputed(chain: List<Id>)  // The claims that lead from its first registration to its second.
+  | retracted(retractions: List<Id>)
+
+// Every denial that names a member of the group, in order of their ids.
+pub fn denials_about(replica: Replica, group: Group) -> List<(Denial, DenialStatus)> {
+  about = denials.about(replica, group.members)
+  if about.is_empty() { return [] }
+  links = Links.of(replica, group)
+  members = Set.of(group.members)
+  about.map(denial => {
+    status: DenialStatus = if replica.is_retracted(denial.id) {
+      :retracted(replica.changes_about(denial.id).sorted())
+    } else if members.has(denial.first) and members.has(denial.second) {
+      :disputed(links.shortest_chain(denial.first, denial.second))
+    } else {
+      :kept_apart
+    }
+
+    (denial, status)
+  })
+}
+
+// A group's standing claims. Members go by their positions, and claims are in order of their ids.
+type Links { position: Map<Id, Size>, claims: List<Id>, exits: List<List<(Size, Size)>> }
+
+fn Links.of(replica: Replica, group: Group) -> Links {
+  position = positions_in(group)
+  standing = claims_about(replica, group).filter(made => made.status is not :retracted(_))
+  edges = List.filled_by(standing.size, at => Edge {
+    ends: (position[standing[at].first], position[standing[at].second]),
+    claim_at: at,
+  })
+
+  Links { position, claims: standing.map(made => made.id), exits: exits_of(position.size, edges) }
+}
+
+// The search is breadth first, and tries each member's claims in order. So of the shortest chains,
+// it finds the one with the lowest first claim, then the lowest second, and so on.
+fn Links.shortest_chain(self, from: Id, to: Id) -> List<Id> {
+  (start, end) = (@position[from], @position[to])
+  var way_back = List<(Size, Size)?>(), pending = Deque<Size>()
+  way_back.grow_to(@exits.size, none)
+  pending.push_back(start)
+  while way_back[end] is none and pending.pop_front() is some(member) {
+    for (other, claim_at) in @exits[member] {
+      if way_back[other] is not none { continue }
+      way_back[other] = (member, claim_at)
+      pending.push_back(other)
+    }
+  }
+
+  var chain = List<Id>(), member = end
+  while member != start {
+    (previous, claim_at) = way_back[member] else panic("a chain links any two members")
+    chain.push(@claims[claim_at])
+    member = previous
+  }
+
+  chain.reversed()
 }

@@ -1,6 +1,7 @@
+import random
 import ./changes { Change }
 import ./groups { group_of }
-import ./samples { id, replica_of, retraction, same_person }
+import ./samples { denial, id, replica_of, retraction, same_person }
 
 type Member = Int where 1 <= it <= 7
 
@@ -38,5 +39,49 @@ test "a claim is called the only link exactly when retracting it splits the grou
     expect (made.status is :retracted(_)) == pairs[made.id.serial - 1].2
     afterward = group_of(replica_of(changes + [retraction("z-1", "{made.id}")]), id("r-1"))
     expect (made.status is :only_link) == (afterward.members != group.members)
+  }
+}
+
+// Every chain of these claims that leads from one registration to another, and visits none twice.
+fn all_chains(claims: [Change], from: Id, to: Id) -> List<List<Id>> {
+  if from == to { return [[]] }
+  var chains = List<List<Id>>()
+  others = claims.filter(made => not made.action.subjects().has(from))
+  for made in claims {
+    :same_person(first, second, _) = made.action else continue
+    if first != from and second != from { continue }
+    for rest in all_chains(others, if first == from { second } else { first }, to) {
+      chains.push([made.id] + rest)
+    }
+  }
+
+  chains
+}
+
+test "a dispute lists the shortest chain, and of those the lowest" (seed: u32) {
+  var rng = random.new(seed), changes = List<Change>(), standing = List<Change>()
+  records = List.filled_by(8, at => "r-{at + 1}")
+  for serial in 1..=rng.between(1, 14) {
+    pair = rng.sample(records, 2)
+    made = same_person("{if rng.below(2) == 0 { "a" } else { "b" }}-{serial}", pair[0], pair[1])
+    changes.push(made)
+    if rng.below(5) == 0 {
+      changes.push(retraction("c-{serial}", "{made.id}"))
+    } else {
+      standing.push(made)
+    }
+  }
+
+  for at, other in records[1..] {
+    changes.extend([denial("d-{at + 1}", "r-1", other), denial("e-{at + 1}", other, "r-1")])
+  }
+
+  rng.shuffle(edit changes)
+  replica = replica_of(changes)
+  denied = denials_about(replica, group_of(replica, id("r-1")))
+  expect denied.size == 14
+  for (made, status) in denied {
+    best = all_chains(standing, made.first, made.second).map(chain => (chain.size, chain)).min()
+    expect status == if best is some((_, chain)) { :disputed(chain) } else { :kept_apart }
   }
 }

@@ -1,8 +1,9 @@
 // What staff see. It depends only on the changes that a shelter holds, and not on their order.
 import printf
 import ./changes { Field, Id }
+import ./denials { Denial }
 import ./details
-import ./evidence { Claim }
+import ./evidence { Claim, DenialStatus }
 import ./groups { Group }
 import ./matching { Query }
 import ./replica { Replica }
@@ -51,6 +52,10 @@ fn describe_group(replica: Replica, group: Group) -> List<Text> {
     for each in listed { lines.push("    {describe_claim(each)}") }
   }
 
+  denied = evidence.denials_about(replica, group)
+  if not denied.is_empty() { lines.push("  different people:") }
+  for (denial, status) in denied { lines.push("    {describe_denial(denial, status)}") }
+
   lines
 }
 
@@ -74,14 +79,31 @@ fn describe_detail(replica: Replica, record: Id, field: Field) -> Text? {
 }
 
 fn describe_claim(made: Claim) -> Text {
-  reason = if made.reason.is_empty() { "" } else { " {quoted(made.reason)}" }
   status = match made.status {
     :only_link => "the only link"
     :backed_up => "another chain also links them"
-    :retracted(retractions) => "retracted by {retractions.map(id => "{id}").join(" and ")}"
+    :retracted(retractions) => describe_retractions(retractions)
   }
 
-  "{made.id}: {made.first} = {made.second}{reason} ({status})"
+  "{made.id}: {made.first} = {made.second}{describe_reason(made.reason)} ({status})"
+}
+
+fn describe_denial(denial: Denial, status: DenialStatus) -> Text {
+  ending = match status {
+    :kept_apart => "kept apart"
+    :disputed(chain) => "disputed: linked by {chain.map(id => "{id}").join(", ")}"
+    :retracted(retractions) => describe_retractions(retractions)
+  }
+
+  "{denial.id}: {denial.first} != {denial.second}{describe_reason(denial.reason)} ({ending})"
+}
+
+fn describe_reason(reason: Str) -> Text {
+  if reason.is_empty() { "" } else { " {quoted(reason)}" }
+}
+
+fn describe_retractions(retractions: [Id]) -> Text {
+  "retracted by {retractions.map(id => "{id}").join(" and ")}"
 }
 
 // Escapes the text as in a script, so that no part of it can pass for the rest of an answer.

@@ -42,6 +42,39 @@ test "a lookup shows the whole group and its claims, in any order of arrival" (s
     == [`group a-1: a-1 "Ana", b-1 "Hanna", d-1 (not received yet)`, "group c-1: c-1 (no name)"]
 }
 
+test "a lookup ends with the denials that touch its group, in any order of arrival" (seed: u32) {
+  var changes: List<Change> = [
+    registration("a-1", "Ana"),
+    same_person("b-1", "a-1", "r-2"),
+    same_person("a-2", "r-3", "r-2"),
+    Change { id: id("a-10"), action: :different_people(id("r-4"), id("r-2"), "\"A\"\nB") },
+    denial("a-9", "a-1", "r-3"),
+    denial("b-2", "r-2", "a-1"),
+    denial("b-3", "r-4", "r-5"),
+    retraction("c-1", "b-2"),
+    retraction("a-11", "b-2"),
+  ]
+  var rng = random.new(seed)
+  rng.shuffle(edit changes)
+  replica = replica_of(changes)
+
+  expect find(replica, "ana")[4..] == [
+    "  held together by:",
+    "    a-2: r-3 = r-2 (the only link)",
+    "    b-1: a-1 = r-2 (the only link)",
+    "  different people:",
+    "    a-9: a-1 != r-3 (disputed: linked by b-1, a-2)",
+    `    a-10: r-4 != r-2 "\"A\"�B" (kept apart)`,
+    "    b-2: r-2 != a-1 (retracted by a-11 and c-1)",
+  ]
+  expect find(replica, "r-5") == [
+    "group r-5, 1 registration",
+    "  r-5: not received yet",
+    "  different people:",
+    "    b-3: r-4 != r-5 (kept apart)",
+  ]
+}
+
 test "a name that matches several groups shows each of them once" {
   replica = replica_of([
     registration("c-1", "Ana"),
