@@ -49,12 +49,19 @@ fn neighbors(replica: Replica, record: Id) -> List<Id> {
   })
 }
 
-fn linked_to(replica: Replica, start: Id) -> Set<Id> {
+// Part of a group, or all of it.
+type Explored { found: Set<Id>, is_whole: Bool }
+
+// Follows standing claims from a registration. It stops before it would look at too many changes.
+fn explore(replica: Replica, start: Id, max_changes: Int?) -> Explored {
+  claim result.found.has(start)
+  claim every other in result.found { are_linked(replica.changes, start, other) }
+  claim if max_changes is none { result.is_whole }
   claim every other: Id {
-    result.has(other) == are_linked(replica.changes, start, other)
+    if result.is_whole and are_linked(replica.changes, start, other) { result.found.has(other) }
   }
 
-  var found = Set<Id>(), pending: List<Id> = [start]
+  var found = Set<Id>(), pending: List<Id> = [start], change_count = 0
   found.add(start)
   proof linked_to_itself(replica.changes, start)
   while pending.pop() is some(record) {
@@ -63,6 +70,11 @@ fn linked_to(replica: Replica, start: Id) -> Set<Id> {
     invariant every each in found { are_linked(replica.changes, start, each) }
     invariant every each in found {
       pending.has(each) or has_neighbors(replica.changes, found, each)
+    }
+
+    if max_changes is some(limit) {
+      change_count += replica.changes_about(record).size
+      if change_count > limit { return Explored { found, is_whole: false } }
     }
 
     next = neighbors(replica, record)
@@ -82,7 +94,34 @@ fn linked_to(replica: Replica, start: Id) -> Set<Id> {
   }
 
   proof no_chain_leaves(replica.changes, found, start)
-  found
+  Explored { found, is_whole: true }
+}
+
+// The members of either registration's group, or none if they're in the same one. It takes turns
+// between them, so joining someone to a large group doesn't mean going through all of that group.
+pub fn smaller_group(replica: Replica, one: Id, another: Id) -> Set<Id>? {
+  var max_changes = 4
+  loop {
+    here = explore(replica, one, max_changes)
+    there = explore(replica, another, max_changes)
+    if here.found.has_any(there.found) { return none }
+    if here.is_whole { return here.found }
+    if there.is_whole { return there.found }
+    max_changes *= 2
+  }
+}
+
+// The position of the first of the others that's in this registration's group.
+pub fn find_linked(replica: Replica, record: Id, others: [Id]) -> Size? {
+  var elsewhere = Set<Id>()  // This saves going through any group twice.
+  for at, other in others {
+    if elsewhere.has(other) { continue }
+    members = smaller_group(replica, record, other) else return at
+    if members.has(record) { return others.find_where(each => members.has(each)) }
+    elsewhere.add_all(members)
+  }
+
+  none
 }
 
 pub fn group_of(replica: Replica, record: Id) -> Group {
@@ -95,7 +134,7 @@ pub fn group_of(replica: Replica, record: Id) -> Group {
   claim every i in 1..result.members.size { result.members[i - 1] < result.members[i] }
 
   proof linked_to_itself(replica.changes, record)
-  Group { members: linked_to(replica, record).keys().sorted() }
+  Group { members: explore(replica, record, none).found.keys().sorted() }
 }
 
 // Shelters that hold the same changes give a registration the same group, whatever their history.

@@ -2,6 +2,7 @@
 // nodes. The rules' numbers are those in NOTES.md.
 import random
 import ./changes { Action, Correction, Field, Id, ShelterName }
+import ./denials { Denial }
 import ./details
 import ./disk { Percent }
 import ./groups
@@ -100,6 +101,16 @@ fn expected_outcome(
         :same_person(a, b, _) = changes[id] else continue
         if id.shelter == name and Set.of([a, b]) == Set.of([first, second]) {
           return :refused(:already_claimed(id))
+        }
+      }
+
+      all = expected_groups(changes)
+      joined = Set.of(all.filter(group => group.has(first) or group.has(second)))
+      for id in standing.sorted() {
+        :different_people(a, b, why) = changes[id] else continue
+        if joined.size == 2
+            and Set.of(all.filter(group => group.has(a) or group.has(b))) == joined {
+          return :refused(:kept_apart(Denial { id, first: a, second: b, reason: why }))
         }
       }
 

@@ -4,6 +4,7 @@
 // the peer answers with changes that it lacks, whoever made them. No message is acknowledged, and
 // nothing is remembered about peers, so a message can safely be lost, late or repeated.
 import ./changes { Action, Change, Correction, Field, Id, ShelterName }
+import ./denials { Denial }
 import ./details
 import ./journal { PowerCut }
 import ./replica { Replica, was_retracted }
@@ -35,6 +36,7 @@ pub type Refusal =
   | unknown_registration(Id)
   | same_registration
   | already_claimed(Id)
+  | kept_apart(Denial)
   | unknown_claim(Id)
   | already_retracted(Id)
 
@@ -296,6 +298,10 @@ fn Node.action_for(self, request: Request) -> Action {
     }
     :same_person(first, second, reason) => {
       @check_verdict(:same, first, second)
+      if denials.keeping_apart(@replica, first, second) is some(denial) {
+        fail Refusal.kept_apart(denial)
+      }
+
       :same_person(first, second, reason)
     }
     :different_people(first, second, reason) => {
@@ -344,10 +350,13 @@ fn Node.own_verdict(self, verdict: Verdict, first: Id, second: Id) -> Id? {
     if is_own_verdict(@replica.changes, @name, id, verdict, first, second) { result is not none }
   }
 
-  @replica.changes_about(first).first_where(id => {
+  // It's about both, and one of them may have thousands of denials.
+  is_shorter = @replica.changes_about(first).size <= @replica.changes_about(second).size
+  (one, another) = if is_shorter { (first, second) } else { (second, first) }
+  @replica.changes_about(one).first_where(id => {
     id.shelter == @name
       and verdict_of(@replica.changes[id]) == verdict
-      and @replica.changes[id].subjects().has(second)
+      and @replica.changes[id].subjects().has(another)
       and not @replica.is_retracted(id)
   })
 }

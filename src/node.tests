@@ -89,6 +89,24 @@ test "a shelter can retract another's claim" {
   expect node.replica.is_retracted(id("north-3"))
 }
 
+test "a denial stops a claim through a chain, after the other refusals, until it's retracted" {
+  var node = north_with_a_claim()
+  _ = node.submit(register("Bo"))
+  node.receive("south", :changes([
+    samples.denial("south-1", "north-4", "north-1"),
+    samples.same_person("south-2", "north-4", "south-9"),
+  ]))
+
+  saved = Storage.contents()
+  request = each(same_person("north-2", "north-4"), same_person("north-4", "north-2"))
+  expect node.submit(request) fails :kept_apart(denial) and denial.id == id("south-1")
+  expect node.submit(same_person("north-1", "south-9")) fails :unknown_registration(_)
+  expect Storage.contents() == saved
+
+  _ = node.submit(:retract(id("south-1")))
+  expect node.submit(request) == id("north-6")
+}
+
 test "a shelter that sees two others' values in conflict can settle it" {
   var node = south_with_norths_claim()
   node.receive("north", :changes([

@@ -6,6 +6,7 @@ pub type Replica {
   pub readonly changes: Map<Id, Action> = Map(),
   // For each registration, claim or denial, the changes about it. It needn't have arrived itself.
   by_subject: Map<Id, List<Id>> = Map(),
+  pub readonly denials: Set<Id> = Set(),  // Retracted or not.
 }
   claim every subject: Id {
     every id: Id {
@@ -59,6 +60,7 @@ pub fn Replica.add(edit self, change: Change) {
 
   if @changes.has(change.id) { return }
   add_to_index(edit @by_subject, change)
+  if change.action is :different_people(_, _, _) { @denials.add(change.id) }
   @changes[change.id] = change.action
 }
 

@@ -88,7 +88,7 @@ fn describe_change(replica: Replica, request: Request, id: Id) -> Text {
   match request {
     :register(_) => "registered {id}"
     :same_person(first, second, _) => "claim {id} says {first} = {second}"
-    :different_people(first, second, _) => "denial {id} says {first} != {second}"
+    :different_people(first, second, _) => denial_says(id, first, second)
     :correct(record, field, _) => "{id} corrects the {field.name} of {record}"
     :retract(claim_id) => {
       // Retracting a denial changes no group, so there's no more to say.
@@ -106,12 +106,15 @@ fn describe_change(replica: Replica, request: Request, id: Id) -> Text {
   }
 }
 
+fn denial_says(id: Id, first: Id, second: Id) -> Text { "denial {id} says {first} != {second}" }
+
 fn describe_refusal(refusal: Refusal) -> Text {
   match refusal {
     :no_details => "a registration needs at least one detail"
     :unknown_registration(id) => "this shelter has no registration {id}"
     :same_registration => "a claim needs two different registrations"
     :already_claimed(id) => "this shelter already claims that, in {id}"
+    :kept_apart(denial) => denial_says(denial.id, denial.first, denial.second)
     :unknown_claim(id) => "this shelter has no claim {id}"
     :already_retracted(id) => "{id} is already retracted"
   }
