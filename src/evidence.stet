@@ -124,6 +124,15 @@ pub fn denials_about(replica: Replica, group: Group) -> List<(Denial, DenialStat
   })
 }
 
+// Every denial that's disputed, in order of their ids.
+pub fn disputes(replica: Replica) -> List<(Denial, DenialStatus)> {
+  named = replica.denials.keys().flat_map(id => replica.changes[id].subjects())
+  groups.groups_of(replica, named)
+    .flat_map(group => denials_about(replica, group))
+    .filter(((_, status)) => status is :disputed(_))
+    .sorted_by(((denial, _)) => denial.id)
+}
+
 // A group's standing claims. Members go by their positions, and claims are in order of their ids.
 type Links { position: Map<Id, Size>, claims: List<Id>, exits: List<List<(Size, Size)>> }
 

@@ -30,6 +30,12 @@ pub fn find(replica: Replica, query: Str) -> List<Text> {
   groups.groups_of(replica, records).flat_map(group => describe_group(replica, group))
 }
 
+// What staff should look into.
+pub fn review(replica: Replica) -> List<Text> {
+  lines = evidence.disputes(replica).map(((denial, status)) => describe_denial(denial, status))
+  if lines.is_empty() { ["nothing to review"] } else { lines }
+}
+
 // It's for a name, unless it begins with a detail, as in phone=555.
 fn read_query(query: Str) -> Query {
   if query.cut('=') is (name, some(rest)) and Field.from_name(name) is some(field) {

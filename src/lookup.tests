@@ -75,6 +75,20 @@ test "a lookup ends with the denials that touch its group, in any order of arriv
   ]
 }
 
+test "a review lists each dispute once, by id, even if its registrations haven't arrived" {
+  replica = replica_of([
+    same_person("a-1", "r-1", "r-2"),
+    same_person("a-2", "r-3", "r-4"),
+    denial("b-10", "r-1", "r-2"),
+    denial("b-9", "r-4", "r-3"),
+    denial("c-1", "r-2", "r-3"),
+    denial("c-2", "r-2", "r-1"),
+    retraction("c-3", "c-2"),
+  ])
+  expect review(replica)
+    == ["b-9: r-4 != r-3 (disputed: linked by a-2)", "b-10: r-1 != r-2 (disputed: linked by a-1)"]
+}
+
 test "a name that matches several groups shows each of them once" {
   replica = replica_of([
     registration("c-1", "Ana"),
@@ -111,6 +125,7 @@ test "clearing a detail doesn't hide a value that another shelter gave it meanwh
 
 test "an empty answer says so" {
   expect list_groups(Replica.new()) == ["no registrations"]
+  expect review(Replica.new()) == ["nothing to review"]
   expect find(Replica.new(), "a-1") == [`nobody matches "a-1"`]
 }
 

@@ -322,6 +322,115 @@ test "a fourth part is as separate as the first three" with scenarios {
   })
 }
 
+test "a denial keeps whole groups apart until every shelter's is retracted" with scenarios {
+  with_tool(() => {
+    result = run_lines([
+      "shelters n s",
+      "n: register name=Ana",
+      "n: register name=Bao",
+      "n: register name=Chidi",
+      "n: register name=Dara",
+      "n: claim n-1 n-2",
+      "n: claim n-3 n-4",
+      "settle",
+      "partition n / s",
+      "s: deny n-2 n-3",
+      "n: deny n-3 n-2 seen together",
+      "n: deny n-2 n-3",
+      "n: deny n-1 n-1",
+      "n: deny n-1 n-5",
+      "heal",
+      "settle",
+      "restart s",
+      "s: claim n-1 n-4",
+      "s: retract n-7",
+      "s: retract n-7",
+      "s: claim n-4 n-1",
+      "s: retract s-1",
+      "s: claim n-1 n-4",
+      "settle",
+      "n: review",
+      "n: find ana",
+    ])
+    expect result.exit_code == 0 and result.stderr == ""
+    expect result.stdout.lines() == [
+      "n: registered n-1",
+      "n: registered n-2",
+      "n: registered n-3",
+      "n: registered n-4",
+      "n: claim n-5 says n-1 = n-2",
+      "n: claim n-6 says n-3 = n-4",
+      "s: denial s-1 says n-2 != n-3",
+      "n: denial n-7 says n-3 != n-2",
+      "n: refused: this shelter already claims that, in n-7",
+      "n: refused: a claim needs two different registrations",
+      "n: refused: this shelter has no registration n-5",
+      "s: refused: denial n-7 says n-3 != n-2",
+      "s: s-2 retracts n-7",
+      "s: refused: n-7 is already retracted",
+      "s: refused: denial s-1 says n-2 != n-3",
+      "s: s-3 retracts s-1",
+      "s: claim s-4 says n-1 = n-4",
+      "n: nothing to review",
+      "n: group n-1, 4 registrations",
+      `n:   n-1: name "Ana"`,
+      `n:   n-2: name "Bao"`,
+      `n:   n-3: name "Chidi"`,
+      `n:   n-4: name "Dara"`,
+      "n:   held together by:",
+      "n:     n-5: n-1 = n-2 (the only link)",
+      "n:     n-6: n-3 = n-4 (the only link)",
+      "n:     s-4: n-1 = n-4 (the only link)",
+      "n:   different people:",
+      `n:     n-7: n-3 != n-2 "seen together" (retracted by s-2)`,
+      "n:     s-1: n-2 != n-3 (retracted by s-3)",
+    ]
+  })
+}
+
+test "claims from other shelters still count, and the review shows the dispute" with scenarios {
+  with_tool(() => {
+    result = run_lines([
+      "shelters n s e",
+      `n: register name="Ana Silva" born=1980`,
+      `s: register name="Ana Silva" born=1955`,
+      `e: register name="Ana Silva"`,
+      "settle",
+      "partition n / s / e",
+      "n: deny n-1 s-1 mother and daughter",
+      "s: claim s-1 e-1",
+      "e: claim e-1 n-1",
+      "heal",
+      "settle",
+      "s: groups",
+      "s: review",
+      "e: retract s-2",
+      "settle",
+      "s: review",
+      "s: find s-1",
+    ])
+    expect result.exit_code == 0 and result.stderr == ""
+    expect result.stdout.lines() == [
+      "n: registered n-1",
+      "s: registered s-1",
+      "e: registered e-1",
+      "n: denial n-2 says n-1 != s-1",
+      "s: claim s-2 says s-1 = e-1",
+      "e: claim e-2 says e-1 = n-1",
+      `s: group e-1: e-1 "Ana Silva", n-1 "Ana Silva", s-1 "Ana Silva"`,
+      `s: n-2: n-1 != s-1 "mother and daughter" (disputed: linked by e-2, s-2)`,
+      "e: e-3 retracts s-2; s-1 and e-1 are now in separate groups",
+      "s: nothing to review",
+      "s: group s-1, 1 registration",
+      `s:   s-1: name "Ana Silva", born "1955"`,
+      "s:   no longer claimed:",
+      "s:     s-2: s-1 = e-1 (retracted by e-3)",
+      "s:   different people:",
+      `s:     n-2: n-1 != s-1 "mother and daughter" (kept apart)`,
+    ]
+  })
+}
+
 test "the status shows a shelter that's down" with scenarios {
   with_tool(() => {
     expect run_lines(["shelters a b", "crash a", "status"]).stdout.lines() == [

@@ -5,6 +5,7 @@ import ./changes { Action, Correction, Field, Id, ShelterName }
 import ./denials { Denial }
 import ./details
 import ./disk { Percent }
+import ./evidence
 import ./groups
 import ./journal { PowerCut }
 import ./lookup
@@ -30,7 +31,7 @@ type Step =
   | wait
 
 // The model: every registration starts alone, and each standing claim merges two groups.
-fn expected_groups(changes: Map<Id, Action>) -> List<List<Id>> {
+fn merged_groups(changes: Map<Id, Action>) -> List<List<Id>> {
   var result = List<List<Id>>()
   for id, action in changes {
     if action is :register(_) and not result.any(group => group.has(id)) { result.push([id]) }
@@ -41,7 +42,20 @@ fn expected_groups(changes: Map<Id, Action>) -> List<List<Id>> {
     }
   }
 
-  result.filter(group => group.any(id => changes.has(id))).sorted()
+  result
+}
+
+fn expected_groups(changes: Map<Id, Action>) -> List<List<Id>> {
+  merged_groups(changes).filter(group => group.any(id => changes.has(id))).sorted()
+}
+
+fn expected_disputes(changes: Map<Id, Action>) -> List<Id> {
+  all = merged_groups(changes)
+  changes.keys().sorted().filter(id => {
+    changes[id] is :different_people(first, second, _)
+      and all.any(group => group.has(first) and group.has(second))
+      and not changes.values().has(:retract(id))
+  })
 }
 
 // For each correction, all that came before it: the corrections to that detail which its author
@@ -234,8 +248,12 @@ fn World.check(edit self) {
     @ever_seen.extend(changes.keys())
     for id, action in changes { expect @asked.get(id) == action }
 
-    // Rules 1 and 2.
+    // Rules 1, 2 and 13.
     expect groups.all_groups(node.replica).map(group => group.members) == expected_groups(changes)
+
+    // Rule 12.
+    expect evidence.disputes(node.replica).map(dispute => dispute.0.id)
+      == expected_disputes(changes)
 
     // Rules 7 and 8.
     for record in changes.keys().filter(id => changes[id] is :register(_)) {
@@ -250,6 +268,7 @@ fn World.check(edit self) {
 // All that staff can be shown.
 fn lookups(replica: Replica) -> List<Text> {
   lookup.list_groups(replica)
+    + lookup.review(replica)
     + lookup.find(replica, "ana")
     + replica.changes.keys().sorted().flat_map(id => lookup.find(replica, "{id}"))
 }
@@ -276,7 +295,7 @@ test "every rule holds through a long run of faults" (seed: u32, repeat: Percent
   nodes = names.map(name => world.simulation.node(name) else panic("every shelter was restarted"))
   for node in nodes {
     expect Set.of(node.replica.changes.keys()) == world.ever_seen  // Rule 6.
-    expect lookups(node.replica) == lookups(nodes[0].replica)      // Rule 4.
+    expect lookups(node.replica) == lookups(nodes[0].replica)      // Rules 4 and 14.
 
     // Rule 7.
     for _, action in node.replica.changes {

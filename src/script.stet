@@ -21,7 +21,7 @@ pub type Command =
   | settle(max_ticks: Int)
   | status
 
-pub type StaffCommand = submit(Request) | find(query: Text) | groups
+pub type StaffCommand = submit(Request) | find(query: Text) | groups | review
 
 pub data Mistake { message: Text }
 
@@ -112,9 +112,10 @@ fn parse_staff_command(words: [Text]) -> StaffCommand {
     ["retract", claim_id] => :submit(:retract(parse_id(claim_id)))
     ["find", _, ..] => :find(unicode.trim(words[1..].join(" ")))
     ["groups"] => :groups
+    ["review"] => :review
     else => fail expected(
       "register FIELD=VALUE..., correct ID FIELD=VALUE, claim ID ID [REASON], "
-        + "deny ID ID [REASON], retract ID, find NAME-OR-ID, find FIELD=VALUE or groups",
+        + "deny ID ID [REASON], retract ID, find NAME-OR-ID, find FIELD=VALUE, groups or review",
       words.join(" "),
     )
   }

@@ -39,6 +39,7 @@ test "mistakes are refused" {
     "a: register name=Ana name=Bo",
     "a: claim a-1",
     "a: deny a-1",
+    "a: review a-1",
     "a: retract 3",
     "network loss=101",
     "network speed=1",

@@ -66,6 +66,7 @@ fn answer_staff(edit simulation: Simulation, name: Str, asked: StaffCommand) -> 
     match asked {
       :find(query) => lookup.find(replica_at(simulation, name), query)
       :groups => lookup.list_groups(replica_at(simulation, name))
+      :review => lookup.review(replica_at(simulation, name))
       :submit(request) => {
         id = simulation.submit(name, request)
         [describe_change(replica_at(simulation, name), request, id)]
