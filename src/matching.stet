@@ -12,9 +12,12 @@ pub fn Query.new(field: Field, typed: Str) -> Query {
 }
 
 pub fn Query.matches(self, value: Str) -> Bool {
-  text = comparable(@field, value, punctuation: "")
+  text = plain_value(@field, value)
   not @terms.is_empty() and @terms.all(term => text.contains(term))
 }
+
+// A value without its case, accents or punctuation.
+pub fn plain_value(field: Field, value: Str) -> Text { comparable(field, value, punctuation: "") }
 
 // The order of a number's parts matters, and how they're separated doesn't.
 table is_one_piece(field: Field) -> Bool {

@@ -1,0 +1,97 @@
+import random
+
+fn agree(detail: Detail, one: Str, another: Str) -> Bool {
+  (some(a), some(b)) = (plain_form(detail, one), plain_form(detail, another)) else return false
+  a == b or agreements(detail, [a, b])[0].has(1)
+}
+
+test agree {
+  :name, "SÍLVA, Ana Maria", "Anna Silva" => true
+  :name, "Ana\u{3000}Silva", "Silva Ana"  => true
+  :name, "OʼNeil", "O'Neil"               => true
+  :name, "Mary-Jane Lee", "Mary Jane Lee" => false
+  :name, "Maria Maria", "Maria Costa"     => false
+  :name, "Maria Maria", "Maria Mario"     => true
+  :name, "Ana Silva", "Anna Silvia"       => false
+  :name, "Ana Silva", "Ana Sliva"         => false
+  :name, "Иван Петров", "Иван Петрова"    => true
+  :name, "Ян Ким", "Ян Кин"               => false
+  :name, "김 민준", "김 민서"             => false
+  :name, "Maria", "Mario"                 => false
+  :name, "Maria", "Maria Costa"           => false
+  :name, "? -", "? -"                     => false
+  :born, "1980", "01 Feb 1980"            => true
+  :born, "١٩٨٠/٠٢", "1980-02-01"          => true
+  :born, "1980-02-01", "01-02-1980"       => false
+  :born, "unknown", "unknown"             => false
+  :phone, "(555) 0101", "555-0101"        => true
+  :phone, "555-0101", "1-555-0101"        => false
+  :phone, "none", "none"                  => false
+}
+
+// A slow model of the rules, from the ticket's words. It's for values that are already plain.
+pub fn should_agree(detail: Detail, one: Str, another: Str) -> Bool {
+  (a, b) = (one.words().list(), another.words().list())
+  match detail {
+    :name if a.size == 0 or b.size == 0 => false
+    :name if a.size == 1 or b.size == 1 => a == b
+    :name => can_pair(a, b, true) or can_pair(b, a, true)
+    :born | :phone if not has_digit(one) or not has_digit(another) => false
+    :born => a.join("").contains(b.join("")) or b.join("").contains(a.join(""))
+    :phone => a.join("") == b.join("")
+  }
+}
+
+pub fn has_digit(value: Str) -> Bool { value.bytes.any(byte => byte.is_digit()) }
+
+// Tries every way of giving each word its own one of the others.
+fn can_pair(words: [Str], others: [Str], may_differ: Bool) -> Bool {
+  word = words.first() else return true
+  for at, other in others {
+    rest = others[..at] + others[at + 1..]
+    if word == other and can_pair(words[1..], rest, may_differ) { return true }
+    if may_differ and differ_by_one(word, other) and can_pair(words[1..], rest, false) {
+      return true
+    }
+  }
+
+  false
+}
+
+fn differ_by_one(one: Str, another: Str) -> Bool {
+  (a, b) = (one.char_list(), another.char_list())
+  if a.size < 4 and b.size < 4 { return false }
+  for at in 0..max(a.size, b.size) {
+    if at < a.size and without(a, at) == b { return true }
+    if at < b.size and without(b, at) == a { return true }
+    if a.size == b.size and without(a, at) == without(b, at) { return true }
+  }
+
+  false
+}
+
+fn without(chars: [Char], at: Int) -> List<Char> { chars[..at] + chars[at + 1..] }
+
+// There are few letters, so values often agree, or nearly do. One of them takes two bytes.
+fn some_word(edit rng: random.Rng, letters: [Str]) -> Text {
+  List.filled_by(rng.between(1, 5), _ => letters[rng.below(letters.size)]).join("")
+}
+
+test "values agree exactly when the model says so" (seed: u32, detail: Detail) {
+  var rng = random.new(seed)
+  letters: List<Str> = if detail == :name { ["a", "я"] } else { ["1", "2", "я"] }
+  words = List.filled_by(12, _ => some_word(edit rng, letters))
+  values = List.filled_by(25, _ => {
+    List.filled_by(rng.between(0, 4), _ => words[rng.below(words.size)][..]).join(" ")
+  })
+
+  forms = Set.of(values.filter_map(value => plain_form(detail, value))).keys()
+  found = agreements(detail, forms)
+  positions = values.map(value => forms.find(try plain_form(detail, value)))
+  for i, one in values {
+    for j, another in values {
+      does_agree = positions[i] is some(a) and positions[j] is some(b) and found[a].has(b)
+      expect does_agree == should_agree(detail, one, another)
+    }
+  }
+}
