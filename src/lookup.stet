@@ -3,6 +3,7 @@ import printf
 import ./changes { Field, Id }
 import ./denials { Denial }
 import ./details
+import ./duplicates { Suggestion }
 import ./evidence { Claim, DenialStatus }
 import ./groups { Group }
 import ./matching { Query }
@@ -30,9 +31,10 @@ pub fn find(replica: Replica, query: Str) -> List<Text> {
   groups.groups_of(replica, records).flat_map(group => describe_group(replica, group))
 }
 
-// What staff should look into.
+// What staff should look into: the denials that are disputed, and then the likely duplicates.
 pub fn review(replica: Replica) -> List<Text> {
   lines = evidence.disputes(replica).map(((denial, status)) => describe_denial(denial, status))
+    + duplicates.likely(replica).map(pair => describe_suggestion(replica, pair))
   if lines.is_empty() { ["nothing to review"] } else { lines }
 }
 
@@ -102,6 +104,12 @@ fn describe_denial(denial: Denial, status: DenialStatus) -> Text {
   }
 
   "{denial.id}: {denial.first} != {denial.second}{describe_reason(denial.reason)} ({ending})"
+}
+
+fn describe_suggestion(replica: Replica, pair: Suggestion) -> Text {
+  (first, second) = (short_name(replica, pair.first), short_name(replica, pair.second))
+  agreeing = pair.agreeing.map(detail => detail.name).join(", ")
+  "maybe {pair.first} {first} = {pair.second} {second} ({agreeing})"
 }
 
 fn describe_reason(reason: Str) -> Text {

@@ -431,6 +431,255 @@ test "claims from other shelters still count, and the review shows the dispute" 
   })
 }
 
+test "a review suggests a pair until it's claimed or denied" with scenarios {
+  with_tool(() => {
+    result = run_lines([
+      "shelters n s e",
+      "partition n / s / e",
+      `n: register name="Ana Silva" born=1980-02-01`,
+      `s: register name="Anna Silva" born=1980 phone=555-0101`,
+      `e: register name="SÍLVA, Ana Maria"`,
+      "n: review",
+      "heal",
+      "settle",
+      "n: review",
+      "n: claim n-1 s-1",
+      "n: review",
+      "n: deny e-1 s-1 her aunt",
+      "settle",
+      "e: review",
+      "e: find n-1",
+    ])
+    expect result.exit_code == 0 and result.stderr == ""
+    expect result.stdout.lines() == [
+      "n: registered n-1",
+      "s: registered s-1",
+      "e: registered e-1",
+      "n: nothing to review",
+      `n: maybe n-1 "Ana Silva" = s-1 "Anna Silva" (name, born)`,
+      `n: maybe e-1 "SÍLVA, Ana Maria" = n-1 "Ana Silva" (name)`,
+      `n: maybe e-1 "SÍLVA, Ana Maria" = s-1 "Anna Silva" (name)`,
+      "n: claim n-2 says n-1 = s-1",
+      `n: maybe e-1 "SÍLVA, Ana Maria" = n-1 "Ana Silva" (name)`,
+      "n: denial n-3 says e-1 != s-1",
+      "e: nothing to review",
+      "e: group n-1, 2 registrations",
+      `e:   n-1: name "Ana Silva", born "1980-02-01"`,
+      `e:   s-1: name "Anna Silva", born "1980", phone "555-0101"`,
+      "e:   held together by:",
+      "e:     n-2: n-1 = s-1 (the only link)",
+      "e:   different people:",
+      `e:     n-3: e-1 != s-1 "her aunt" (kept apart)`,
+    ]
+  })
+}
+
+test "names agree in any order and with one misspelling, but a one-word name only with itself"
+    with scenarios {
+  with_tool(() => {
+    result = run_lines([
+      "shelters n",
+      `n: register name="Jon O'Neil"`,
+      `n: register name="ONEIL John"`,
+      `n: register name="John O'Neal"`,
+      `n: register name="Li Wei"`,
+      `n: register name="Lu Wei"`,
+      "n: register name=Maria",
+      "n: register name=María",
+      "n: register name=Mario",
+      `n: register name="Maria Costa"`,
+      `n: register name="Maria Maria"`,
+      "n: register name=?",
+      "n: register name=?",
+      "n: review",
+    ])
+    expect result.exit_code == 0 and result.stderr == ""
+    expect result.stdout.lines() == [
+      "n: registered n-1",
+      "n: registered n-2",
+      "n: registered n-3",
+      "n: registered n-4",
+      "n: registered n-5",
+      "n: registered n-6",
+      "n: registered n-7",
+      "n: registered n-8",
+      "n: registered n-9",
+      "n: registered n-10",
+      "n: registered n-11",
+      "n: registered n-12",
+      `n: maybe n-1 "Jon O'Neil" = n-2 "ONEIL John" (name)`,
+      `n: maybe n-2 "ONEIL John" = n-3 "John O'Neal" (name)`,
+      `n: maybe n-6 "Maria" = n-7 "María" (name)`,
+    ]
+  })
+}
+
+test "a likely duplicate has two details that agree, or a name and no birth date" with scenarios {
+  with_tool(() => {
+    result = run_lines([
+      "shelters n",
+      `n: register name="Bao Tran" born=1950-06-07`,
+      `n: register name="Bao Tran" born=1985-03-04 phone=555-0101`,
+      `n: register name="Bao Tran" born=04/03/1985 phone="555 0101"`,
+      `n: register name="Hoa Tran" born=2019-09-09 phone=555-0101`,
+      `n: register born=2019/09/09 phone=(555)0101 note="won't speak"`,
+      `n: register name="Dara Walsh" born=unknown phone=none`,
+      `n: register name="Emre Novak" born=unknown phone=none`,
+      `n: register name="Emre Novak" born=1971 phone=555-0177`,
+      `n: register name="Emre Novak" born=1971-12-30 phone=5550177`,
+      "n: review",
+    ])
+    expect result.exit_code == 0 and result.stderr == ""
+    expect result.stdout.lines() == [
+      "n: registered n-1",
+      "n: registered n-2",
+      "n: registered n-3",
+      "n: registered n-4",
+      "n: registered n-5",
+      "n: registered n-6",
+      "n: registered n-7",
+      "n: registered n-8",
+      "n: registered n-9",
+      `n: maybe n-8 "Emre Novak" = n-9 "Emre Novak" (name, born, phone)`,
+      `n: maybe n-2 "Bao Tran" = n-3 "Bao Tran" (name, phone)`,
+      `n: maybe n-4 "Hoa Tran" = n-5 (no name) (born, phone)`,
+      `n: maybe n-7 "Emre Novak" = n-8 "Emre Novak" (name)`,
+      `n: maybe n-7 "Emre Novak" = n-9 "Emre Novak" (name)`,
+    ]
+  })
+}
+
+test "a review compares all that a group shows now, even in conflict" with scenarios {
+  with_tool(() => {
+    result = run_lines([
+      "shelters n s",
+      `n: register name="Goran Novak"`,
+      "n: register born=1960 phone=555-0100",
+      `n: register name="Goran Novak" born=1999`,
+      "n: review",
+      "n: claim n-1 n-2",
+      "n: review",
+      "settle",
+      "partition n / s",
+      "n: correct n-3 born=1990",
+      "s: correct n-3 born=1960",
+      "heal",
+      "settle",
+      "s: review",
+      "s: correct n-3 born=1990",
+      "s: review",
+      "s: correct n-3 born=",
+      "s: review",
+    ])
+    expect result.exit_code == 0 and result.stderr == ""
+    expect result.stdout.lines() == [
+      "n: registered n-1",
+      "n: registered n-2",
+      "n: registered n-3",
+      `n: maybe n-1 "Goran Novak" = n-3 "Goran Novak" (name)`,
+      "n: claim n-4 says n-1 = n-2",
+      "n: nothing to review",
+      "n: n-5 corrects the born of n-3",
+      "s: s-1 corrects the born of n-3",
+      `s: maybe n-1 "Goran Novak" = n-3 "Goran Novak" (name, born)`,
+      "s: s-2 corrects the born of n-3",
+      "s: nothing to review",
+      "s: s-3 corrects the born of n-3",
+      `s: maybe n-1 "Goran Novak" = n-3 "Goran Novak" (name)`,
+    ]
+  })
+}
+
+test "a dispute follows the shortest chain as claims come and go" with scenarios {
+  with_tool(() => {
+    result = run_lines([
+      "shelters n",
+      "n: register name=Ana",
+      "n: register name=Bao",
+      "n: register name=Chidi",
+      "n: register name=Dara",
+      "n: register name=Emre",
+      "n: register name=Emre",
+      "n: claim n-3 n-4",
+      "n: claim n-1 n-2",
+      "n: claim n-1 n-3",
+      "n: claim n-2 n-4",
+      "n: deny n-1 n-4",
+      "n: review",
+      "n: claim n-1 n-4",
+      "n: review",
+      "n: retract n-12",
+      "n: retract n-10",
+      "n: review",
+      "n: retract n-7",
+      "n: review",
+    ])
+    expect result.exit_code == 0 and result.stderr == ""
+    expect result.stdout.lines() == [
+      "n: registered n-1",
+      "n: registered n-2",
+      "n: registered n-3",
+      "n: registered n-4",
+      "n: registered n-5",
+      "n: registered n-6",
+      "n: claim n-7 says n-3 = n-4",
+      "n: claim n-8 says n-1 = n-2",
+      "n: claim n-9 says n-1 = n-3",
+      "n: claim n-10 says n-2 = n-4",
+      "n: denial n-11 says n-1 != n-4",
+      "n: n-11: n-1 != n-4 (disputed: linked by n-8, n-10)",
+      `n: maybe n-5 "Emre" = n-6 "Emre" (name)`,
+      "n: claim n-12 says n-1 = n-4",
+      "n: n-11: n-1 != n-4 (disputed: linked by n-12)",
+      `n: maybe n-5 "Emre" = n-6 "Emre" (name)`,
+      "n: n-13 retracts n-12; n-1 and n-4 are still linked by other claims",
+      "n: n-14 retracts n-10; n-2 and n-4 are still linked by other claims",
+      "n: n-11: n-1 != n-4 (disputed: linked by n-9, n-7)",
+      `n: maybe n-5 "Emre" = n-6 "Emre" (name)`,
+      "n: n-15 retracts n-7; n-3 and n-4 are now in separate groups",
+      `n: maybe n-5 "Emre" = n-6 "Emre" (name)`,
+    ]
+  })
+}
+
+test "a review names a group by its first registration that has arrived" with scenarios {
+  with_tool(() => {
+    result = run_lines([
+      "shelters a n s",
+      "partition a n / s",
+      `a: register name="Hana Haddad" born=1990`,
+      `a: register name="Hana Haddad" born=1961`,
+      "settle",
+      "partition a / n s",
+      "wait 1",
+      `n: register name="Hana Hadad"`,
+      "n: claim a-1 n-1",
+      "n: deny a-2 a-1",
+      "wait 1",
+      `s: register name="Hana Haddad"`,
+      "s: review",
+      "s: find a-2",
+      "crash s",
+      "s: review",
+    ])
+    expect result.exit_code == 0 and result.stderr == ""
+    expect result.stdout.lines() == [
+      "a: registered a-1",
+      "a: registered a-2",
+      "n: registered n-1",
+      "n: claim n-2 says a-1 = n-1",
+      "n: denial n-3 says a-2 != a-1",
+      "s: registered s-1",
+      `s: maybe n-1 "Hana Hadad" = s-1 "Hana Haddad" (name)`,
+      "s: group a-2, 1 registration",
+      "s:   a-2: not received yet",
+      "s:   different people:",
+      "s:     n-3: a-2 != a-1 (kept apart)",
+      "s: no answer: the shelter is down",
+    ]
+  })
+}
+
 test "the status shows a shelter that's down" with scenarios {
   with_tool(() => {
     expect run_lines(["shelters a b", "crash a", "status"]).stdout.lines() == [
