@@ -11,6 +11,7 @@ pub table Detail | field: Field {
 }
 
 const shortest_misspelled_word = 4
+const longest_stem = 32  // This changes no answer. It keeps a huge word from filling memory.
 
 // The form in which a value is compared, or none if it counts as missing. A name's words are
 // sorted.
@@ -26,19 +27,99 @@ pub fn plain_form(detail: Detail, value: Str) -> Text? {
   }
 }
 
-// For each of these plain forms, the positions of those that it agrees with, itself among them.
+// For each of these distinct plain forms, the positions of those that it agrees with, itself too.
 pub fn agreements(detail: Detail, forms: [Text]) -> List<List<Size>> {
-  forms.map(one => List.filled_by(forms.size, at => Size(at)).filter(at => match detail {
-    :name => names_agree(unicode.words(one), unicode.words(forms[at]))
-    :born => one.contains(forms[at]) or forms[at].contains(one)
-    :phone => one == forms[at]
-  }))
+  pairs: List<(Size, Size)> = match detail {
+    :name => agreeing_names(forms.map(form => unicode.words(form)))
+    :born => nested_dates(forms)
+    :phone => []
+  }
+
+  var found = List.filled_by(forms.size, at => List.filled(1, Size(at)))
+  for (one, another) in pairs {
+    found[one].push(another)
+    found[another].push(one)
+  }
+
+  found
 }
 
-// Each name's words are sorted.
-fn names_agree(one: [Str], another: [Str]) -> Bool {
-  (shorter, longer) = if one.size <= another.size { (one, another) } else { (another, one) }
-  if shorter.size == 1 { return shorter == longer }
+// Each date that contains another, with that one. It looks up the parts that are as long as a date.
+fn nested_dates(dates: [Text]) -> List<(Size, Size)> {
+  var position = Map<Text, Size>(), pairs = Set<(Size, Size)>()
+  for at, date in dates { position[date] = at }
+  sizes = Set.of(dates.map(date => date.size))
+  for at, date in dates {
+    for size in sizes {
+      if size >= date.size { continue }
+      for start in 0..=date.size - size {
+        if date.slice(start, start + size) is some(part) and position.get(part) is some(other) {
+          pairs.add((at, other))
+        }
+      }
+    }
+  }
+
+  pairs.keys()
+}
+
+// Each pair of names that agree, once. Every word of the shorter name is in the other, or nearly,
+// so a name is only compared with those that have its rarest word or a misspelling of it.
+fn agreeing_names(names: [List<Str>]) -> List<(Size, Size)> {
+  var names_with = Map<Text, List<Size>>(), pairs = List<(Size, Size)>()
+  for at, name in names {
+    if name.size == 1 { continue }
+    for word in name { names_with.get_or_insert(word, []).push(at) }
+  }
+
+  spellings = spellings_of(names_with.keys())
+  counts = Map.of(names_with.keys(), word => {
+    (word, spellings[word].sum(spelling => names_with[spelling].size))
+  })
+
+  var last_compared_with = List.filled_by(names.size, at => at)
+  for at, name in names {
+    if name.size == 1 { continue }
+    rarest = name.min_by(word => counts[word]) else panic("a plain name has a word")
+    for spelling in spellings[rarest] {
+      for other in names_with[spelling] {
+        if (names[other].size, other) <= (name.size, at) { continue }
+        if replace(edit last_compared_with[other], at) != at and names_agree(name, names[other]) {
+          pairs.push((at, other))
+        }
+      }
+    }
+  }
+
+  pairs
+}
+
+// For each of these distinct words, itself and the others that could be a misspelling of it.
+fn spellings_of(words: [Text]) -> Map<Text, List<Text>> {
+  var with_stem = Map<List<Char>, List<Size>>()
+  for at, word in words {
+    for stem in stems(word) { with_stem.get_or_insert(stem, []).push(at) }
+  }
+
+  Map.of(words, word => {
+    var near = Set<Size>()
+    for stem in stems(word) { near.extend(with_stem[stem]) }
+    (word, near.map(at => words[at]).filter(other => other == word or is_misspelling(word, other)))
+  })
+}
+
+// The start of a word, whole and with each character left out. A misspelling shares one of these.
+fn stems(word: Str) -> List<List<Char>> {
+  var start = word.char_list()
+  start.truncate(longest_stem)
+  List.filled_by(start.size, at => start[..at] + start[at + 1..]) + [start]
+}
+
+// Each name's words are sorted. One-word names aren't compared, as they only agree if they're
+// equal.
+fn names_agree(shorter: [Str], longer: [Str]) -> Bool {
+  require 2 <= shorter.size <= longer.size
+
   match unpaired(shorter, longer) {
     [] => true
     [word] => unpaired(longer, shorter).any(other => is_misspelling(word, other))

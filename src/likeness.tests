@@ -29,6 +29,14 @@ test agree {
   :phone, "none", "none"                  => false
 }
 
+test "a misspelling is found anywhere in a word that's longer than its stems" {
+  word = "abcdefghijklmnopq".repeat(2)
+  at = each(0..word.size)
+  (before, after) = (word[..at], word[at + 1..])
+  expect agree(:name, "Li {word}", "Li {before}{each("", "z", "z{word[at..=at]}")}{after}")
+  expect not agree(:name, "Li {word}", "Li {before}zz{after}")
+}
+
 // A slow model of the rules, from the ticket's words. It's for values that are already plain.
 pub fn should_agree(detail: Detail, one: Str, another: Str) -> Bool {
   (a, b) = (one.words().list(), another.words().list())
