@@ -31,7 +31,7 @@ spec fn is_chain(changes: Map<Id, Action>, chain: Chain, from: Id, to: Id) -> Bo
     and every i in 1..records.size { are_joined(changes, records[i - 1], records[i]) }
 }
 
-spec fn are_linked(changes: Map<Id, Action>, from: Id, to: Id) -> Bool {
+pub spec fn are_linked(changes: Map<Id, Action>, from: Id, to: Id) -> Bool {
   any chain: Chain { is_chain(changes, chain, from, to) }
 }
 
@@ -49,72 +49,124 @@ fn neighbors(replica: Replica, record: Id) -> List<Id> {
   })
 }
 
-// Part of a group, or all of it.
-type Explored { found: Set<Id>, is_whole: Bool }
+// A search of one group, nearest first, that goes a step at a time.
+type Walk { found: Set<Id>, pending: Deque<Id>, changes_seen: Int = 0 }
 
-// Follows standing claims from a registration. It stops before it would look at too many changes.
-fn explore(replica: Replica, start: Id, max_changes: Int?) -> Explored {
-  claim result.found.has(start)
-  claim every other in result.found { are_linked(replica.changes, start, other) }
-  claim if max_changes is none { result.is_whole }
+// All that it has found is linked to its start, and it has followed the claims of all but those
+// that are pending.
+spec fn Walk.is_from(self, changes: Map<Id, Action>, start: Id) -> Bool {
+  @found.has(start)
+    and (every each: Id {
+      if @pending.has(each) { @found.has(each) }
+    })
+    and every each in @found {
+      are_linked(changes, start, each)
+        and (@pending.has(each) or has_neighbors(changes, @found, each))
+    }
+}
+
+fn Walk.new(start: Id) -> Walk { Walk { found: Set.of([start]), pending: Deque.of([start]) } }
+
+fn Walk.step(edit self, replica: Replica, start: ProofOnly<Id>) {
+  proved require @is_from(replica.changes, start)
+  claim @is_from(replica.changes, start)
+
+  record = @pending.pop_front() else return
+  @changes_seen += replica.changes_about(record).size
+  next = neighbors(replica, record)
+  for at, other in next {
+    invariant @found.has(start) and @found.has(record)
+    invariant every each: Id {
+      if @pending.has(each) { @found.has(each) }
+    }
+
+    invariant every each in @found { are_linked(replica.changes, start, each) }
+    invariant every each in @found {
+      each == record or @pending.has(each) or has_neighbors(replica.changes, @found, each)
+    }
+
+    invariant every i in 0..at { @found.has(next[i]) }
+
+    proof chain_grows(replica.changes, start, record, other)
+    if @found.add(other) { @pending.push_back(other) }
+  }
+}
+
+fn linked_to(replica: Replica, start: Id) -> Set<Id> {
   claim every other: Id {
-    if result.is_whole and are_linked(replica.changes, start, other) { result.found.has(other) }
+    result.has(other) == are_linked(replica.changes, start, other)
   }
 
-  var found = Set<Id>(), pending: List<Id> = [start], change_count = 0
-  found.add(start)
+  var walk = Walk.new(start)
   proof linked_to_itself(replica.changes, start)
-  while pending.pop() is some(record) {
-    invariant found.has(start)
-    invariant every each in pending { found.has(each) }
-    invariant every each in found { are_linked(replica.changes, start, each) }
-    invariant every each in found {
-      pending.has(each) or has_neighbors(replica.changes, found, each)
-    }
+  while not walk.pending.is_empty() {
+    invariant walk.is_from(replica.changes, start)
 
-    if max_changes is some(limit) {
-      change_count += replica.changes_about(record).size
-      if change_count > limit { return Explored { found, is_whole: false } }
-    }
-
-    next = neighbors(replica, record)
-    for at, other in next {
-      invariant found.has(start) and found.has(record)
-      invariant every each in pending { found.has(each) }
-      invariant every each in found { are_linked(replica.changes, start, each) }
-      invariant every each in found {
-        each == record or pending.has(each) or has_neighbors(replica.changes, found, each)
-      }
-
-      invariant every i in 0..at { found.has(next[i]) }
-
-      proof chain_grows(replica.changes, start, record, other)
-      if found.add(other) { pending.push(other) }
-    }
+    walk.step(replica, proof_only(start))
   }
 
-  proof no_chain_leaves(replica.changes, found, start)
-  Explored { found, is_whole: true }
+  proof no_chain_leaves(replica.changes, walk.found, start)
+  walk.found
+}
+
+pub spec fn is_all_linked_to(changes: Map<Id, Action>, members: Set<Id>, record: Id) -> Bool {
+  every other: Id { members.has(other) == are_linked(changes, record, other) }
 }
 
 // The members of either registration's group, or none if they're in the same one. It takes turns
 // between them, so joining someone to a large group doesn't mean going through all of that group.
 pub fn smaller_group(replica: Replica, one: Id, another: Id) -> Set<Id>? {
-  var max_changes = 4
-  loop {
-    here = explore(replica, one, max_changes)
-    there = explore(replica, another, max_changes)
-    if here.found.has_any(there.found) { return none }
-    if here.is_whole { return here.found }
-    if there.is_whole { return there.found }
-    max_changes *= 2
+  claim (result is none) == are_linked(replica.changes, one, another)
+  claim if result is some(members) {
+    is_all_linked_to(replica.changes, members, one)
+      or is_all_linked_to(replica.changes, members, another)
   }
+
+  var here = Walk.new(one), there = Walk.new(another)
+  proof linked_to_itself(replica.changes, one)
+  proof linked_to_itself(replica.changes, another)
+  proof links_are_an_equivalence(replica.changes)
+  while here.pending.first() is some(next_here) and there.pending.first() is some(next_there) {
+    invariant here.is_from(replica.changes, one), there.is_from(replica.changes, another)
+
+    if there.found.has(next_here) or here.found.has(next_there) { return none }
+    cost_here = here.changes_seen + replica.changes_about(next_here).size
+    cost_there = there.changes_seen + replica.changes_about(next_there).size
+    if cost_here <= cost_there {
+      here.step(replica, proof_only(one))
+    } else {
+      there.step(replica, proof_only(another))
+    }
+  }
+
+  prove if here.pending.is_empty() { is_all_linked_to(replica.changes, here.found, one) } by {
+    no_chain_leaves(replica.changes, here.found, one)
+  }
+
+  prove if there.pending.is_empty() { is_all_linked_to(replica.changes, there.found, another) } by {
+    no_chain_leaves(replica.changes, there.found, another)
+  }
+
+  whole = if here.pending.is_empty() { here.found } else { there.found }
+  if whole.has(one) and whole.has(another) { none } else { whole }
 }
 
 // The position of the first of the others that's in this registration's group.
 pub fn find_linked(replica: Replica, record: Id, others: [Id]) -> Size? {
+  claim if result is some(at) {
+    at < others.size and are_linked(replica.changes, record, others[at])
+  }
+
+  claim every i in 0..(result else others.size) {
+    not are_linked(replica.changes, record, others[i])
+  }
+
+  proof links_are_an_equivalence(replica.changes)
   var elsewhere = Set<Id>()  // This saves going through any group twice.
   for at, other in others {
+    invariant every each in elsewhere { not are_linked(replica.changes, record, each) }
+    invariant every i in 0..at { not are_linked(replica.changes, record, others[i]) }
+
     if elsewhere.has(other) { continue }
     members = smaller_group(replica, record, other) else return at
     if members.has(record) { return others.find_where(each => members.has(each)) }
@@ -134,7 +186,7 @@ pub fn group_of(replica: Replica, record: Id) -> Group {
   claim every i in 1..result.members.size { result.members[i - 1] < result.members[i] }
 
   proof linked_to_itself(replica.changes, record)
-  Group { members: explore(replica, record, none).found.keys().sorted() }
+  Group { members: linked_to(replica, record).keys().sorted() }
 }
 
 // Shelters that hold the same changes give a registration the same group, whatever their history.

@@ -40,6 +40,42 @@ awk 'BEGIN {
 expect_lines out 2 'a: group'
 expect_lines out 2 'name "Ana-154321", phone "555/154321"'
 
+# Claims stay quick among 5,000 denials, even as they build one group of 100,000 and add to it.
+awk 'BEGIN {
+  n = 100000
+  print "shelters a"
+  for (i = 1; i <= n + 5000; i++) print "a: register name=Person" i
+  for (i = 1; i <= 5000; i++) print "a: deny a-" (20 * i) " a-" (n + i)
+  for (i = 1; i < n; i++) print "a: claim a-" i " a-" (i + 1)
+  for (i = 1; i <= 20000; i++) print "a: claim a-" i " a-" (i + 3)
+  for (i = 1; i <= 5000; i++) print "a: claim a-" (20 * i - 1) " a-" (n + i)
+  for (i = 1; i <= 5000; i++) print "a: deny a-" (20 * i) " a-" (20 * i - 2)
+  print "a: review"
+}' > denials
+"$PROGRAM" run denials > out
+expect_lines out 119999 'a: claim'
+expect_lines out 5000 'refused: denial'
+expect_lines out 5000 'disputed: linked by'
+
+# A review finds the 1,000 people among 30,000 registrations who were registered twice, though names
+# are common, and half of them share a phone. No two people have more than one detail in common.
+awk 'BEGIN {
+  split("Ana Bao Chidi Dara Emre Farah Goran Helga Ivan Jorge Kofi", given)
+  split("Silva Tran Okafor Walsh Yilmaz Haddad Novak Costa Petrov Mensah Ito Singh Berg", family)
+  print "shelters a"
+  for (i = 0; i < 30000; i++) {
+    p = i % 29000
+    name = given[p % 11 + 1] " " family[p % 13 + 1] (i == p ? "" : "s")
+    born = sprintf("%d-%02d-%02d", 1930 + int(p / 336), int(p / 28) % 12 + 1, p % 28 + 1)
+    phone = (p % 2 == 0) ? 5550000 + int(p / 286) : 6000000 + i
+    print "a: register name=\"" name "\" born=" born " phone=" phone
+  }
+  print "a: review"
+}' > review
+"$PROGRAM" run review > out
+expect_lines out 1000 'a: maybe'
+expect_lines out 1000 '(name, born'
+
 "$PROGRAM" drill --shelters 10 --steps 5000 > drill
 grep 'the running shelters' drill | tail -n 1 > verdict
 expect_lines verdict 1 'the same groups'

@@ -129,6 +129,27 @@ proof fn links_join(changes: Map<Id, Action>, start: Id, middle: Id, end: Id) {
   }
 }
 
+pub proof fn links_are_an_equivalence(changes: Map<Id, Action>) {
+  claim every a: Id { are_linked(changes, a, a) } by { linked_to_itself(changes, a) }
+  claim every a: Id {
+    every b: Id {
+      if are_linked(changes, a, b) { are_linked(changes, b, a) }
+    }
+  } by {
+    links_turn_back(changes, a, b)
+  }
+
+  claim every a: Id {
+    every b: Id {
+      every c: Id {
+        if are_linked(changes, a, b) and are_linked(changes, b, c) { are_linked(changes, a, c) }
+      }
+    }
+  } by {
+    links_join(changes, a, b, c)
+  }
+}
+
 proof fn groups_that_meet(changes: Map<Id, Action>, one: Id, shared: Id) {
   require are_linked(changes, one, shared)
 
