@@ -12,6 +12,10 @@ pub data Suggestion { first: Id, second: Id, agreeing: List<Detail> }
 
 // The pairs with the most details that agree come first, and then they're in order of their ids.
 pub fn likely(replica: Replica) -> List<Suggestion> {
+  claim every pair in result {
+    not denials.are_kept_apart(replica.changes, pair.first, pair.second)
+  }
+
   var found = lookalikes(replica)
   found.retain(pair => denials.keeping_apart(replica, pair.first, pair.second) is none)
   found

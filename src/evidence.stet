@@ -1,10 +1,10 @@
 // Explains a group: the claims about its members, which of them it can't do without, and which go
 // against a denial.
 import graph
-import ./changes { Id }
+import ./changes { Action, Id }
 import ./denials { Denial }
 import ./groups { Group }
-import ./replica { Replica }
+import ./replica { Replica, was_retracted }
 
 pub type Status =
   | only_link  // Retracting it would split the group.
@@ -107,6 +107,21 @@ pub type DenialStatus =
 
 // Every denial that names a member of the group, in order of their ids.
 pub fn denials_about(replica: Replica, group: Group) -> List<(Denial, DenialStatus)> {
+  // It lists every one of them, and no other.
+  claim every id: Id {
+    denials.names_any(replica.changes, id, group.members)
+      == any listed in result { listed.0.id == id }
+  }
+
+  claim every listed in result {
+    listed.0.is_in(replica.changes)
+      and (listed.1 is :retracted(_)) == was_retracted(replica.changes, listed.0.id)
+      and (listed.1 is :disputed(_))
+        == (not was_retracted(replica.changes, listed.0.id)
+          and group.members.has(listed.0.first)
+          and group.members.has(listed.0.second))
+  }
+
   about = denials.about(replica, group.members)
   if about.is_empty() { return [] }
   links = Links.of(replica, group)
@@ -126,11 +141,54 @@ pub fn denials_about(replica: Replica, group: Group) -> List<(Denial, DenialStat
 
 // Every denial that's disputed, in order of their ids.
 pub fn disputes(replica: Replica) -> List<(Denial, DenialStatus)> {
+  claim every listed in result { is_dispute(replica.changes, listed) }
+  claim every id: Id {
+    if denials.is_disputed(replica.changes, id) {
+      any listed in result { listed.0.id == id }
+    }
+  }
+
   named = replica.denials.keys().flat_map(id => replica.changes[id].subjects())
-  groups.groups_of(replica, named)
-    .flat_map(group => denials_about(replica, group))
-    .filter(((_, status)) => status is :disputed(_))
-    .sorted_by(((denial, _)) => denial.id)
+  touched = groups.groups_of(replica, named)
+  var found = List<(Denial, DenialStatus)>()
+  for at, group in touched {
+    invariant every listed in found { is_dispute(replica.changes, listed) }
+    invariant every id: Id {
+      if denials.is_disputed(replica.changes, id)
+          and any i in 0..at { denials.names_any(replica.changes, id, touched[i].members) } {
+        any listed in found { listed.0.id == id }
+      }
+    }
+
+    found.append(disputes_in(replica, group))
+  }
+
+  prove every id: Id {
+    if replica.changes.get(id) is some(:different_people(first, _, _)) { named.has(first) }
+  } by {
+    prove replica.denials.keys().has(id)
+  }
+
+  found.sort_with((a, b) => a.0.id < b.0.id)
+  found
+}
+
+spec fn is_dispute(changes: Map<Id, Action>, listed: (Denial, DenialStatus)) -> Bool {
+  listed.0.is_in(changes) and denials.is_disputed(changes, listed.0.id) and listed.1 is :disputed(_)
+}
+
+fn disputes_in(replica: Replica, group: Group) -> List<(Denial, DenialStatus)> {
+  proved require any record: Id { groups.is_group_of(replica.changes, group, record) }
+  claim every listed in result { is_dispute(replica.changes, listed) }
+  claim every id: Id {
+    if denials.is_disputed(replica.changes, id)
+        and denials.names_any(replica.changes, id, group.members) {
+      any listed in result { listed.0.id == id }
+    }
+  }
+
+  proof groups.links_are_an_equivalence(replica.changes)
+  denials_about(replica, group).filter(((_, status)) => status is :disputed(_))
 }
 
 // A group's standing claims. Members go by their positions, and claims are in order of their ids.

@@ -205,7 +205,7 @@ pub proof fn same_changes_give_same_group(one: Replica, another: Replica, record
 }
 
 // The members are exactly those that a chain of standing claims links to the record, in order.
-spec fn is_group_of(changes: Map<Id, Action>, group: Group, record: Id) -> Bool {
+pub spec fn is_group_of(changes: Map<Id, Action>, group: Group, record: Id) -> Bool {
   group.members.strictly_sorted((a, b) => a < b) and every other: Id {
     group.members.has(other) == are_linked(changes, record, other)
   }

@@ -97,6 +97,7 @@ spec fn is_valid(changes: Map<Id, Action>, name: Str, request: Request) -> Bool 
   match request {
     :register(given) => any detail in given { not detail.1.is_blank() }
     :same_person(first, second, _) => is_new_verdict(changes, name, :same, first, second)
+      and not denials.are_kept_apart(changes, first, second)
     :different_people(first, second, _) => is_new_verdict(changes, name, :different, first, second)
     :retract(id) => changes.get(id) is some(:same_person(_, _, _) | :different_people(_, _, _))
       and not was_retracted(changes, id)

@@ -15,6 +15,10 @@ pub type Replica {
     }
   }
 
+  claim every id: Id {
+    @denials.has(id) == (@changes.get(id) is some(:different_people(_, _, _)))
+  }
+
 spec fn is_indexed(index: Map<Id, List<Id>>, subject: Id, id: Id) -> Bool {
   index.get(subject) is some(ids) and ids.has(id)
 }
