@@ -298,3 +298,22 @@ pub proof fn same_changes_give_same_groups(one: Replica, another: Replica) {
     same_members_sorted(here, there, (a, b) => a.members[0] < b.members[0])
   }
 }
+
+// A denial neither joins nor splits a group.
+pub proof fn a_denial_changes_no_group(
+  earlier: Map<Id, Action>,
+  later: Map<Id, Action>,
+  id: Id,
+  action: Action,
+  from: Id,
+  to: Id,
+) {
+  require adds(earlier, later, id, action), action is :different_people(_, _, _)
+
+  claim are_linked(later, from, to) == are_linked(earlier, from, to)
+
+  prove every made: Id { was_retracted(earlier, made) == was_retracted(later, made) }
+  prove every a: Id {
+    every b: Id { are_joined(earlier, a, b) == are_joined(later, a, b) }
+  }
+}

@@ -6,6 +6,7 @@
 import ./changes { Action, Change, Correction, Field, Id, ShelterName }
 import ./denials { Denial }
 import ./details
+import ./groups
 import ./journal { PowerCut }
 import ./replica { Replica, was_retracted }
 import ./summary { Summary }
@@ -120,6 +121,33 @@ pub spec fn is_as_asked(changes: Map<Id, Action>, request: Request, action: Acti
       and every id: Id {
         details.includes(made.replaces, id) == details.is_heard_of(changes, id, record, field)
       }
+  }
+}
+
+// Nothing that a shelter accepts from its staff joins two people whom a standing denial there had
+// kept apart, through any chain. Node.submit meets these requirements.
+pub proof fn staff_never_join_denied_people(
+  earlier: Map<Id, Action>,
+  later: Map<Id, Action>,
+  made: Change,
+  request: Request,
+  denial: Id,
+) {
+  require is_valid(earlier, made.id.shelter, request), is_as_asked(earlier, request, made.action)
+  require groups.adds(earlier, later, made.id, made.action)
+
+  claim if earlier.get(denial) is some(:different_people(first, second, _))
+      and not was_retracted(earlier, denial)
+      and not groups.are_linked(earlier, first, second) {
+    not groups.are_linked(later, first, second)
+  }
+
+  if earlier.get(denial) is some(:different_people(first, second, _)) {
+    groups.links_no_others(earlier, later, made.id, made.action, first, second)
+    groups.links_are_an_equivalence(earlier)
+    if request is :same_person(one, another, _) {
+      prove not denials.keeps_apart(earlier, denial, one, another)
+    }
   }
 }
 

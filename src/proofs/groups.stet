@@ -221,3 +221,65 @@ proof fn lists_no_more(one: Replica, another: Replica) {
     }
   }
 }
+
+// The later changes are the earlier ones and one more.
+pub spec fn adds(earlier: Map<Id, Action>, later: Map<Id, Action>, id: Id, action: Action) -> Bool {
+  not earlier.has(id)
+    and later.get(id) == action
+    and every other: Id { other == id or later.get(other) == earlier.get(other) }
+}
+
+// They're linked already, or the action is a claim that names a member of each one's group.
+pub spec fn would_link(changes: Map<Id, Action>, action: Action, from: Id, to: Id) -> Bool {
+  are_linked(changes, from, to)
+    or (action is :same_person(first, second, _)
+      and ((are_linked(changes, from, first) and are_linked(changes, second, to))
+        or (are_linked(changes, from, second) and are_linked(changes, first, to))))
+}
+
+proof fn new_chain_is_explained(
+  earlier: Map<Id, Action>,
+  later: Map<Id, Action>,
+  id: Id,
+  action: Action,
+  chain: Chain,
+  from: Id,
+  to: Id,
+  at: Int,
+) {
+  require adds(earlier, later, id, action)
+  require is_chain(later, chain, from, to), 0 <= at < chain.records.size
+
+  claim would_link(earlier, action, from, chain.records[at])
+
+  links_are_an_equivalence(earlier)
+  if at > 0 {
+    new_chain_is_explained(earlier, later, id, action, chain, from, to, at - 1)
+    (previous, next) = (chain.records[at - 1], chain.records[at])
+    prove every made: Id {
+      if was_retracted(earlier, made) { was_retracted(later, made) }
+    }
+
+    if are_joined(earlier, previous, next) { chain_grows(earlier, previous, previous, next) }
+  }
+}
+
+// A change links nobody, unless it's a claim, and then only the two groups that it names.
+pub proof fn links_no_others(
+  earlier: Map<Id, Action>,
+  later: Map<Id, Action>,
+  id: Id,
+  action: Action,
+  from: Id,
+  to: Id,
+) {
+  require adds(earlier, later, id, action)
+
+  claim if are_linked(later, from, to) { would_link(earlier, action, from, to) }
+
+  prove every chain: Chain {
+    if is_chain(later, chain, from, to) { would_link(earlier, action, from, to) }
+  } by {
+    new_chain_is_explained(earlier, later, id, action, chain, from, to, chain.records.size - 1)
+  }
+}
