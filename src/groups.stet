@@ -99,11 +99,7 @@ fn linked_to(replica: Replica, start: Id) -> Set<Id> {
 
   var walk = Walk.new(start)
   proof linked_to_itself(replica.changes, start)
-  while not walk.pending.is_empty() {
-    invariant walk.is_from(replica.changes, start)
-
-    walk.step(replica, proof_only(start))
-  }
+  while not walk.pending.is_empty() { walk.step(replica, proof_only(start)) }
 
   proof no_chain_leaves(replica.changes, walk.found, start)
   walk.found
@@ -123,8 +119,6 @@ pub fn smaller_group(replica: Replica, one: Id, another: Id) -> Set<Id>? {
   }
 
   var here = Walk.new(one), there = Walk.new(another)
-  proof linked_to_itself(replica.changes, one)
-  proof linked_to_itself(replica.changes, another)
   proof links_are_an_equivalence(replica.changes)
   while here.pending.first() is some(next_here) and there.pending.first() is some(next_there) {
     invariant here.is_from(replica.changes, one), there.is_from(replica.changes, another)

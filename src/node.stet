@@ -145,9 +145,6 @@ pub proof fn staff_never_join_denied_people(
   if earlier.get(denial) is some(:different_people(first, second, _)) {
     groups.links_no_others(earlier, later, made.id, made.action, first, second)
     groups.links_are_an_equivalence(earlier)
-    if request is :same_person(one, another, _) {
-      prove not denials.keeps_apart(earlier, denial, one, another)
-    }
   }
 }
 
