@@ -1,7 +1,10 @@
 # Notes
 
 ## Open questions
-None.
+- What should `accept` do when someone agrees in all three details with each of two people whom a
+  denial keeps apart? The ticket has it claim every such line, but that would break rule 12. So it
+  claims the line that comes first, refuses the other and goes on. Only their ids decide which comes
+  first. Should it leave both to staff instead?
 
 ## Rules that must always hold
 1. Two registrations are in one group exactly when a chain of standing claims links them. So a
@@ -25,6 +28,8 @@ None.
     staff join them, even through a chain. If they're joined anyway, it shows the dispute.
 13. A denial never changes a group.
 14. Shelters that hold the same changes give the same review.
+15. `accept` only claims pairs that the review listed with all three details when the command began.
+16. Every claim that `accept` confirms survives a crash.
 
 ## Other rules that a user would notice
 - A registration needs one detail that isn't blank, but not a name, since some evacuees can't give one.
@@ -47,6 +52,9 @@ None.
   disputed one, and a denial within one group, which is disputed at once.
 - A review judges each pair of groups by itself. So it may suggest one group for each of two that are
   kept apart. Once staff claim one of those matches, the other is no longer suggested, or allowed.
+- If the earlier claims of an `accept` mean that a line's claim would join groups that are kept
+  apart, that line gets the usual `refused: denial …` in place of its claim, and uses no id. The
+  command goes on with the next line.
 - A review doesn't compare the details of a registration that hasn't arrived, since no lookup shows
   them. It does list a dispute between such registrations.
 - In a review, a name's characters are counted once case, accents and punctuation are dropped, so ß
