@@ -21,6 +21,11 @@ pub fn likely(replica: Replica) -> List<Suggestion> {
   found
 }
 
+// The likely pairs whose name, birth date and phone all agree, in the same order.
+pub fn surest(replica: Replica) -> List<Suggestion> {
+  likely(replica).filter(pair => pair.agreeing.size == Detail.all.size)
+}
+
 fn is_likely(agreeing: [Detail], is_either_undated: Bool) -> Bool {
   agreeing.size >= 2 or (agreeing.has(:name) and is_either_undated)
 }

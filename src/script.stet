@@ -21,7 +21,7 @@ pub type Command =
   | settle(max_ticks: Int)
   | status
 
-pub type StaffCommand = submit(Request) | find(query: Text) | groups | review
+pub type StaffCommand = submit(Request) | find(query: Text) | groups | review | accept(reason: Text)
 
 pub data Mistake { message: Text }
 
@@ -113,9 +113,11 @@ fn parse_staff_command(words: [Text]) -> StaffCommand {
     ["find", _, ..] => :find(unicode.trim(words[1..].join(" ")))
     ["groups"] => :groups
     ["review"] => :review
+    ["accept", ..] => :accept(words[1..].join(" "))
     else => fail expected(
       "register FIELD=VALUE..., correct ID FIELD=VALUE, claim ID ID [REASON], "
-        + "deny ID ID [REASON], retract ID, find NAME-OR-ID, find FIELD=VALUE, groups or review",
+        + "deny ID ID [REASON], retract ID, find NAME-OR-ID, find FIELD=VALUE, groups, review "
+        + "or accept [REASON]",
       words.join(" "),
     )
   }

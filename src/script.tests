@@ -10,6 +10,7 @@ test parse {
   "a: deny a-1 b-1"                         => :staff("a", :submit(:different_people(id("a-1"), id("b-1"), "")))
   "a: retract a-2"                          => :staff("a", :submit(:retract(id("a-2"))))
   "a: find ana silva"                       => :staff("a", :find("ana silva"))
+  "a: accept"                               => :staff("a", :accept(""))
   "partition a b / c"                       => :partition([["a", "b"], ["c"]])
   "heal"                                    => :partition([])
   "crash a saving 100"                      => :crash_in_save("a", 100)
@@ -111,6 +112,7 @@ test "every staff command keeps the text that was typed" (first: List<Part>, sec
     == :staff("a", :submit(:same_person(id("a-1"), id("b-1"), both)))
   expect parse("{start}deny a-1 b-1 {one.0} {another.0}")
     == :staff("a", :submit(:different_people(id("a-1"), id("b-1"), both)))
+  expect parse("{start}accept {one.0} {another.0}") == :staff("a", :accept(both))
   expect parse("{start}find {one.0} {another.0}") == :staff("a", :find(unicode.trim(both)))
 
   // A backslash doesn't join two words, and can end a line.

@@ -1,5 +1,6 @@
 // Carries out a script's commands on a simulation, and words the answers.
 import ./changes { Action, Id, ShelterName }
+import ./duplicates
 import ./groups
 import ./journal { PowerCut }
 import ./lookup
@@ -67,18 +68,40 @@ fn answer_staff(edit simulation: Simulation, name: Str, asked: StaffCommand) -> 
       :find(query) => lookup.find(replica_at(simulation, name), query)
       :groups => lookup.list_groups(replica_at(simulation, name))
       :review => lookup.review(replica_at(simulation, name))
-      :submit(request) => {
-        id = simulation.submit(name, request)
-        [describe_change(replica_at(simulation, name), request, id)]
-      }
+      :submit(request) => [answer_request(edit simulation, name, request)]
+      :accept(reason) => accept(edit simulation, name, reason)
     }
+  } catch ShelterIsDown(_) {
+    ["no answer: the shelter is down"]
+  }
+}
+
+fn answer_request(edit simulation: Simulation, name: Str, request: Request) -> Text {
+  {
+    id = simulation.submit(name, request)
+    describe_change(replica_at(simulation, name), request, id)
   } catch failure {
     match failure {
-      Refusal(refusal) => ["refused: {describe_refusal(refusal)}"]
-      ShelterIsDown(_) => ["no answer: the shelter is down"]
-      PowerCut(_) => ["crashed while saving, so the change may or may not have been kept"]
+      Refusal(refusal) => "refused: {describe_refusal(refusal)}"
+      PowerCut(_) => "crashed while saving, so the change may or may not have been kept"
+      ShelterIsDown(down) => fail down
     }
   }
+}
+
+// Claims each of the review's surest pairs, as if staff had typed it. So the node still refuses one
+// that, after the claims before it, would join people whom a denial keeps apart.
+fn accept(edit simulation: Simulation, name: Str, reason: Str) -> List<Text> {
+  pairs = duplicates.surest(replica_at(simulation, name))
+  if pairs.is_empty() { return ["nothing to accept"] }
+
+  var lines = List<Text>()
+  for pair in pairs {
+    lines.push(answer_request(edit simulation, name, :same_person(pair.first, pair.second, reason)))
+    if simulation.node(name) is none { break }  // It crashed in that save.
+  }
+
+  lines
 }
 
 fn replica_at(simulation: Simulation, name: Str) -> read Replica {
