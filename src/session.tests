@@ -38,3 +38,80 @@ test "shelters reach each other exactly when the latest partition puts them toge
     }
   }
 }
+
+fn some_id(edit rng: random.Rng) -> Text { "{["a", "b"][rng.below(2)]}-{rng.between(1, 6)}" }
+
+// The values are few and alike, so many pairs agree, and some only do once groups are joined.
+fn some_work(edit rng: random.Rng) -> Text {
+  (one, another) = (some_id(edit rng), some_id(edit rng))
+  name = ["Ana Silva", "Anna Silva", "Anna Silve", "Bao Tran"][rng.below(4)]
+  born = ["1980", "1980", "1980-02-01", "1980-11-30", ""][rng.below(5)]
+  phone = ["555-0101", "555 0101", "555-0177", ""][rng.below(4)]
+  match rng.below(10) {
+    0 => "claim {one} {another}"
+    1 => "retract {one}"
+    2 => "correct {one} phone=\"{phone}\""
+    3..=5 => "deny {one} {another}"
+    else => "register name=\"{name}\" born={born} phone=\"{phone}\""
+  }
+}
+
+// What staff did by hand: read the review, and type a claim for each line with all three details.
+fn Session.type_claims(edit self, shelter: Str, reason: Str) -> List<Text> {
+  var answers = List<Text>()
+  for line in @run_line("{shelter}: review") {
+    if not line.ends_with("(name, born, phone)") { continue }
+    ids = line.words().filter(word => Id.parse(word) is not none)
+    answers += @run_line("{shelter}: claim {ids.join(" ")} {reason}")
+    if answers.any(answer => answer.contains("crashed while saving")) { break }
+  }
+
+  if answers.is_empty() { ["{shelter}: nothing to accept"] } else { answers }
+}
+
+fn Session.changes_at(self, shelter: Str) -> Map<Id, Action>? {
+  (try (try @simulation).node(shelter)).replica.changes
+}
+
+fn Session.dispute_count(edit self, shelter: Str) -> Int {
+  @run_line("{shelter}: review").count(line => line.contains("disputed"))
+}
+
+test "accept does just what typing the claims would, and a crash loses none that it confirmed" (
+  seed: u32,
+) {
+  var session = Session.new(seed), rng = random.new(seed)
+  _ = session.run_line("shelters a b")
+  _ = session.run_line("network loss=30 repeat=10 delay=1..4")
+  for round in 0..4 {
+    for _ in 0..12 {
+      _ = session.run_line("{["a", "b"][rng.below(2)]}: {some_work(edit rng)}")
+      _ = session.run_line("wait {rng.below(4)}")
+    }
+
+    // No time passes, so each accepts without having heard of the other's claims.
+    for shelter in ["a", "b"] {
+      if rng.below(4) == 0 {
+        _ = session.run_line("crash {shelter} saving {min(rng.below(150), 100)}")
+      }
+
+      var by_hand = copy session
+      disputes = session.dispute_count(shelter)
+      answers = session.run_line("{shelter}: accept round {round}")
+      expect answers == by_hand.type_claims(shelter, "round {round}")  // Rule 15.
+      for line in ["restart {shelter}", "status"] {
+        expect session.run_line(line) == by_hand.run_line(line)
+      }
+
+      kept = session.changes_at(shelter) else panic("it was restarted")
+      expect by_hand.changes_at(shelter) == kept
+      expect session.dispute_count(shelter) == disputes  // Rule 12.
+
+      // Rule 16.
+      for answer in answers.filter(line => line.starts_with("{shelter}: claim")) {
+        ids = answer.words().filter_map(word => Id.parse(word))
+        expect kept.get(ids[0]) == :same_person(ids[1], ids[2], "round {round}")
+      }
+    }
+  }
+}
