@@ -10,28 +10,30 @@ import ./replica { Replica }
 // It has each group's first registration that has arrived, and the details that agree.
 pub data Suggestion { first: Id, second: Id, agreeing: List<Detail> }
 
+// Which of the likely pairs to look for. The surest agree in name, birth date and phone. There may
+// be millions of others, so it would be too slow to find them all and then pick those out.
+pub type Scope = every_pair | surest
+
 // The pairs with the most details that agree come first, and then they're in order of their ids.
-pub fn likely(replica: Replica) -> List<Suggestion> {
+pub fn likely(replica: Replica, scope: Scope = :every_pair) -> List<Suggestion> {
   claim every pair in result {
     not denials.are_kept_apart(replica.changes, pair.first, pair.second)
   }
 
-  var found = lookalikes(replica)
+  var found = lookalikes(replica, scope)
   found.retain(pair => denials.keeping_apart(replica, pair.first, pair.second) is none)
   found
 }
 
-// The likely pairs whose name, birth date and phone all agree, in the same order.
-pub fn surest(replica: Replica) -> List<Suggestion> {
-  likely(replica).filter(pair => pair.agreeing.size == Detail.all.size)
-}
-
-fn is_likely(agreeing: [Detail], is_either_undated: Bool) -> Bool {
-  agreeing.size >= 2 or (agreeing.has(:name) and is_either_undated)
+fn is_likely(agreeing: [Detail], is_either_undated: Bool, scope: Scope) -> Bool {
+  match scope {
+    :every_pair => agreeing.size >= 2 or (agreeing.has(:name) and is_either_undated)
+    :surest => agreeing.size == Detail.all.size
+  }
 }
 
 // The pairs whose details make them likely duplicates, whatever staff have denied.
-fn lookalikes(replica: Replica) -> List<Suggestion> {
+fn lookalikes(replica: Replica, scope: Scope) -> List<Suggestion> {
   people = groups.all_groups(replica)
     .map(group => group.members.filter(member => replica.has_registration(member)))
     .sorted()
@@ -41,12 +43,12 @@ fn lookalikes(replica: Replica) -> List<Suggestion> {
   var pairs = List<(Size, Size, List<Detail>)>()
   for one in 0..people.size {
     wanted = columns.map(column => column.values_agreeing_with(one))
-    for another in candidates(columns, wanted, is_undated[one]) {
+    for another in candidates(columns, wanted, is_undated[one], scope) {
       // Each pair is judged once. If just one of them has no birth date, it's from that one's side.
       if (is_undated[one], another) <= (is_undated[another], one) { continue }
       agreeing =
         Detail.all.filter(detail => columns[Int(detail)].has_any(another, wanted[Int(detail)]))
-      if is_likely(agreeing, is_undated[one] or is_undated[another]) {
+      if is_likely(agreeing, is_undated[one] or is_undated[another], scope) {
         pairs.push((min(one, another), max(one, another), agreeing))
       }
     }
@@ -59,16 +61,17 @@ fn lookalikes(replica: Replica) -> List<Suggestion> {
 }
 
 // Who to compare a person with, given the values of each detail that would agree with theirs.
-fn candidates(columns: [Column], wanted: [Set<Size>], is_undated: Bool) -> Set<Size> {
-  // Without a birth date, only a name will do. With one, two details have to agree, so we can skip
-  // whichever the most people share, such as a common name or a shelter's own phone.
-  searched: List<Size> = if is_undated {
-    [Size(Int(Detail.name))]
-  } else {
-    List
-      .filled_by(columns.size, at => Size(at))
-      .sorted_by(at => columns[at].holder_count(wanted[at]))
-      .first_items(columns.size - 1)
+fn candidates(columns: [Column], wanted: [Set<Size>], is_undated: Bool, scope: Scope) -> Set<Size> {
+  rarest_first = List
+    .filled_by(columns.size, at => Size(at))
+    .sorted_by(at => columns[at].holder_count(wanted[at]))
+  searched: List<Size> = match scope {
+    // Every detail has to agree, so it's enough to search one.
+    :surest => copy rarest_first.first_items(1)
+    // Without a birth date, only a name will do. With one, two details have to agree, so we can
+    // skip whichever the most people share, such as a common name or a shelter's own phone.
+    :every_pair if is_undated => [Size(Int(Detail.name))]
+    :every_pair => copy rarest_first.first_items(columns.size - 1)
   }
 
   var found = Set<Size>()

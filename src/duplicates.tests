@@ -84,6 +84,15 @@ test "a review suggests exactly the pairs that the model does, in its order" (se
     == expected.sorted_by(pair => (-pair.agreeing.size, pair.first, pair.second))
 }
 
+test "the surest pairs are those that a review lists with all three details" (seed: u32) {
+  var rng = random.new(seed)
+  for _ in 0..10 {  // Most replicas have no such pair.
+    replica = replica_of(some_changes(edit rng))
+    expect likely(replica, :surest)
+      == likely(replica).filter(pair => pair.agreeing == [:name, :born, :phone])
+  }
+}
+
 test "shelters that hold the same changes give the same review" (seed: u32) {
   var rng = random.new(seed)
   changes = some_changes(edit rng)

@@ -92,7 +92,7 @@ fn answer_request(edit simulation: Simulation, name: Str, request: Request) -> T
 // Claims each of the review's surest pairs, as if staff had typed it. So the node still refuses one
 // that, after the claims before it, would join people whom a denial keeps apart.
 fn accept(edit simulation: Simulation, name: Str, reason: Str) -> List<Text> {
-  pairs = duplicates.surest(replica_at(simulation, name))
+  pairs = duplicates.likely(replica_at(simulation, name), :surest)
   if pairs.is_empty() { return ["nothing to accept"] }
 
   var lines = List<Text>()

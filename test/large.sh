@@ -76,6 +76,21 @@ awk 'BEGIN {
 expect_lines out 1000 'a: maybe'
 expect_lines out 1000 '(name, born'
 
+# Accepting 3,000 pairs among 30,000 registrations is quick, even though a review would list over
+# 100 million weaker ones: 12,000 have one name and no date, and 12,000 share a year and a phone.
+awk 'BEGIN {
+  print "shelters a b"
+  for (i = 0; i < 6000; i++) print "a: register name=Twice" (i % 3000) " born=1980 phone=555"
+  for (i = 0; i < 12000; i++) print "a: register name=Unknown"
+  for (i = 0; i < 12000; i++) print "a: register name=Once" i " born=1980 phone=555"
+  for (i = 1; i <= 3000; i++) print "a: deny a-" i " a-" (i + 1)
+  print "a: accept\nrestart a\na: accept\nsettle\nstatus"
+}' > accept
+"$PROGRAM" run accept > out
+expect_lines out 3000 'a: claim'
+expect_lines out 1 'nothing to accept'
+expect_lines out 2 '36,000 changes, 27,000 groups'
+
 "$PROGRAM" drill --shelters 10 --steps 5000 > drill
 grep 'the running shelters' drill | tail -n 1 > verdict
 expect_lines verdict 1 'the same groups'
