@@ -77,6 +77,13 @@ fn answer_staff(edit simulation: Simulation, name: Str, asked: StaffCommand) -> 
 }
 
 fn answer_request(edit simulation: Simulation, name: Str, request: Request) -> Text {
+  // It only confirms a change once it has been given its id, and so the change is on the disk.
+  claim before describe_change(_, described, id) {
+    any Simulation.submit(_, shelter, asked) returned saved {
+      shelter == name and asked == described and saved == id
+    }
+  }
+
   {
     id = simulation.submit(name, request)
     describe_change(replica_at(simulation, name), request, id)
@@ -92,6 +99,23 @@ fn answer_request(edit simulation: Simulation, name: Str, request: Request) -> T
 // Claims each of the review's surest pairs, as if staff had typed it. So the node still refuses one
 // that, after the claims before it, would join people whom a denial keeps apart.
 fn accept(edit simulation: Simulation, name: Str, reason: Str) -> List<Text> {
+  // It takes the list once, before it changes anything.
+  claim duplicates.likely.calls.size <= 1
+  claim before duplicates.likely(replica, scope) {
+    scope == :surest
+      and if (old simulation).node(name) returns some(node) {
+        replica.changes == node.replica.changes
+      }
+  }
+
+  // All that it asks for is claims of those pairs, each in its order, with the reason, at this
+  // shelter.
+  claim before Simulation.submit(_, shelter, request) {
+    shelter == name and any duplicates.likely(_, _) returned listed {
+      any pair in listed { request == :same_person(pair.first, pair.second, reason) }
+    }
+  }
+
   pairs = duplicates.likely(replica_at(simulation, name), :surest)
   if pairs.is_empty() { return ["nothing to accept"] }
 
