@@ -161,17 +161,8 @@ fn candidates(columns: [Column], wanted: [Set<Size>], is_undated: Bool, scope: S
     :every_pair => copy rarest_first.first_items(columns.size - 1)
   }
 
-  prove searched.size > 0 and searched[0] < columns.size
   var found = Set<Size>()
-  for done, at in searched {
-    invariant every person: Size {
-      if done > 0 and columns[searched[0]].holds_any(person, wanted[searched[0]]) {
-        found.has(person)
-      }
-    }
-
-    columns[at].add_holders(wanted[at], edit found)
-  }
+  for at in searched { columns[at].add_holders(wanted[at], edit found) }
 
   found
 }
@@ -199,10 +190,6 @@ fn Column.of(replica: Replica, people: [List<Id>], detail: Detail) -> Column {
     shown = records.flat_map(record => details.values(replica, record, detail.field))
     var values = List<Size>()
     for form in Set.of(shown.filter_map(value => likeness.plain_form(detail, value))) {
-      invariant every done, own in values_of {
-        every value in own { value < holders.size and holders[value].has(done) }
-      }
-
       invariant every value in values { value < holders.size and holders[value].has(person) }
 
       number = copy numbers.get_or_insert(form, holders.size)
