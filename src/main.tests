@@ -924,6 +924,37 @@ test "accept refuses a line that would join denied people, and goes on" with sce
   })
 }
 
+test "accept claims neither match for someone who agrees with both of two twins" with scenarios {
+  with_tool(() => {
+    result = run_lines([
+      "shelters n",
+      `n: register name="Maria Silva" born=2015-06-07 phone=555-0101`,
+      `n: register name="Mario Silva" born=2015-06-07 phone=555-0101`,
+      `n: register name="Mario Silva" born=2015-06-07 phone=555-0101`,
+      "n: deny n-1 n-2",
+      "n: accept",
+      "n: review",
+      "n: claim n-2 n-3",
+      "n: accept",
+      "n: groups",
+    ])
+    expect result.exit_code == 0 and result.stderr == ""
+    expect result.stdout.lines() == [
+      "n: registered n-1",
+      "n: registered n-2",
+      "n: registered n-3",
+      "n: denial n-4 says n-1 != n-2",
+      "n: left to staff: n-1, n-2, n-3 (denial n-4)",
+      `n: maybe n-1 "Maria Silva" = n-3 "Mario Silva" (name, born, phone)`,
+      `n: maybe n-2 "Mario Silva" = n-3 "Mario Silva" (name, born, phone)`,
+      "n: claim n-5 says n-2 = n-3",
+      "n: nothing to accept",
+      `n: group n-1: n-1 "Maria Silva"`,
+      `n: group n-2: n-2 "Mario Silva", n-3 "Mario Silva"`,
+    ]
+  })
+}
+
 test "the status shows a shelter that's down" with scenarios {
   with_tool(() => {
     expect run_lines(["shelters a b", "crash a", "status"]).stdout.lines() == [
