@@ -115,3 +115,48 @@ test "accept does just what typing the claims would, and a crash loses none that
     }
   }
 }
+
+// These are all alike, but not all agree. So one person may match two who don't match each other.
+fn some_person(edit rng: random.Rng) -> Text {
+  name = ["Maria Silva", "Mario Silva", "Mario Silve", "Dario Silve"][rng.below(4)]
+  born = ["2015", "2015-06-07", "2015-11-30"][rng.below(3)]
+  "name=\"{name}\" born={born} phone=555-010{rng.below(2)}"
+}
+
+// Registers the people in this order, says the same of them whatever it is, and accepts. Returns
+// each person's group, as positions in `people`.
+fn groups_after_accept(
+  people: [Text],
+  verdicts: [(Str, List<Int>)],
+  order: [Int],
+) -> List<List<Int>> {
+  var session = Session.new(0)
+  _ = session.run_line("shelters a")
+  for person in order { _ = session.run_line("a: register {people[person]}") }
+  ids = List.filled_by(people.size, person => {
+    Id { shelter: "a", serial: (order.find(person) else panic("everyone is registered")) + 1 }
+  })
+
+  for (verb, pair) in verdicts {
+    _ = session.run_line("a: {verb} {ids[pair[0]]} {ids[pair[1]]}")
+  }
+
+  _ = session.run_line("a: accept")
+  replica = session.replica_at("a")
+  ids.map(id => groups.group_of(replica, id).members.map(each => order[each.serial - 1]).sorted())
+}
+
+fn Session.replica_at(self, shelter: Str) -> Replica {
+  replica_at(@simulation else panic("the shelters are named"), shelter)
+}
+
+test "whom accept joins never depends on who was registered first" (seed: u32) {
+  var rng = random.new(seed)
+  people = List.filled_by(rng.between(3, 10), _ => some_person(edit rng))
+  var order = List.filled_by(people.size, at => Int(at))
+  verbs: List<Str> = ["deny", "deny", "claim"]
+  verdicts = List.filled_by(rng.between(1, 4), _ => (verbs[rng.below(3)], rng.sample(order, 2)))
+  expected = groups_after_accept(people, verdicts, order)
+  rng.shuffle(edit order)
+  expect groups_after_accept(people, verdicts, order) == expected
+}
