@@ -1,10 +1,7 @@
 # Notes
 
 ## Open questions
-- What should `accept` do when someone agrees in all three details with each of two people whom a
-  denial keeps apart? The ticket has it claim every such line, but that would break rule 12. So it
-  claims the line that comes first, refuses the other and goes on. Only their ids decide which comes
-  first. Should it leave both to staff instead?
+None.
 
 ## Rules that must always hold
 1. Two registrations are in one group exactly when a chain of standing claims links them. So a
@@ -30,6 +27,7 @@
 14. Shelters that hold the same changes give the same review.
 15. `accept` only claims pairs that the review listed with all three details when the command began.
 16. Every claim that `accept` confirms survives a crash.
+17. `accept` never joins the two registrations of a standing denial, even through a chain.
 
 ## Other rules that a user would notice
 - A registration needs one detail that isn't blank, but not a name, since some evacuees can't give one.
@@ -52,9 +50,6 @@
   disputed one, and a denial within one group, which is disputed at once.
 - A review judges each pair of groups by itself. So it may suggest one group for each of two that are
   kept apart. Once staff claim one of those matches, the other is no longer suggested, or allowed.
-- If the earlier claims of an `accept` mean that a line's claim would join groups that are kept
-  apart, that line gets the usual `refused: denial …` in place of its claim, and uses no id. The
-  command goes on with the next line.
 - A review doesn't compare the details of a registration that hasn't arrived, since no lookup shows
   them. It does list a dispute between such registrations.
 - In a review, a name's characters are counted once case, accents and punctuation are dropped, so ß

@@ -36,7 +36,7 @@ pub spec fn are_linked(changes: Map<Id, Action>, from: Id, to: Id) -> Bool {
 }
 
 // The registrations that a standing claim joins directly to this one.
-fn neighbors(replica: Replica, record: Id) -> List<Id> {
+pub fn neighbors(replica: Replica, record: Id) -> List<Id> {
   claim every other in result { are_joined(replica.changes, record, other) }
   claim every other: Id {
     if are_joined(replica.changes, record, other) { result.has(other) }

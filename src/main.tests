@@ -893,7 +893,7 @@ test "a crash in a save ends an accept, and what it confirms outlasts a restart"
   })
 }
 
-test "accept refuses a line that would join denied people, and goes on" with scenarios {
+test "accept leaves a set that would join denied people, and goes on" with scenarios {
   with_tool(() => {
     result = run_lines([
       "shelters n",
@@ -915,11 +915,11 @@ test "accept refuses a line that would join denied people, and goes on" with sce
       "n: registered n-4",
       "n: registered n-5",
       "n: denial n-6 says n-2 != n-3",
-      "n: claim n-7 says n-1 = n-2",
-      "n: refused: denial n-6 says n-2 != n-3",
-      "n: claim n-8 says n-4 = n-5",
-      "n: nothing to review",
-      "n: nothing to accept",
+      "n: left to staff: n-1, n-2, n-3 (denial n-6)",
+      "n: claim n-7 says n-4 = n-5",
+      `n: maybe n-1 "Ana Silva" = n-2 "Ana Silva" (name, born, phone)`,
+      `n: maybe n-1 "Ana Silva" = n-3 "Ana Silva" (name, born, phone)`,
+      "n: left to staff: n-1, n-2, n-3 (denial n-6)",
     ]
   })
 }

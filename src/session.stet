@@ -1,4 +1,5 @@
 // Carries out a script's commands on a simulation, and words the answers.
+import ./acceptance { Doubt }
 import ./changes { Action, Id, ShelterName }
 import ./duplicates
 import ./groups
@@ -96,8 +97,7 @@ fn answer_request(edit simulation: Simulation, name: Str, request: Request) -> T
   }
 }
 
-// Claims each of the review's surest pairs, as if staff had typed it. So the node still refuses one
-// that, after the claims before it, would join people whom a denial keeps apart.
+// Claims each of the review's surest pairs as if staff had typed it, unless its set is in doubt.
 fn accept(edit simulation: Simulation, name: Str, reason: Str) -> List<Text> {
   // It takes the list once, before it changes anything.
   claim duplicates.likely.calls.size <= 1
@@ -119,9 +119,16 @@ fn accept(edit simulation: Simulation, name: Str, reason: Str) -> List<Text> {
   pairs = duplicates.likely(replica_at(simulation, name), :surest)
   if pairs.is_empty() { return ["nothing to accept"] }
 
+  steps = acceptance.plan(replica_at(simulation, name), pairs)
   var lines = List<Text>()
-  for pair in pairs {
-    lines.push(answer_request(edit simulation, name, :same_person(pair.first, pair.second, reason)))
+  for step in steps {
+    lines.push(match step {
+      :join(first, second) =>
+        answer_request(edit simulation, name, :same_person(first, second, reason))
+      :leave(ids, doubt) =>
+        "left to staff: {ids.map(id => "{id}").join(", ")} ({describe_doubt(doubt)})"
+    })
+
     if simulation.node(name) is none { break }  // It crashed in that save.
   }
 
@@ -165,6 +172,12 @@ fn describe_refusal(refusal: Refusal) -> Text {
     :kept_apart(denial) => denial_says(denial.id, denial.first, denial.second)
     :unknown_claim(id) => "this shelter has no claim {id}"
     :already_retracted(id) => "{id} is already retracted"
+  }
+}
+
+fn describe_doubt(doubt: Doubt) -> Text {
+  match doubt {
+    :denial(id) => "denial {id}"
   }
 }
 

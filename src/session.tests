@@ -56,17 +56,54 @@ fn some_work(edit rng: random.Rng) -> Text {
   }
 }
 
-// What staff did by hand: read the review, and type a claim for each line with all three details.
-fn Session.type_claims(edit self, shelter: Str, reason: Str) -> List<Text> {
+// A slow model of accept, from the ticket's words. It reads the review, and types a claim for each
+// line with all three details, unless that line's set is left to staff.
+fn Session.accept_by_hand(edit self, shelter: Str, reason: Str) -> List<Text> {
+  lines = @run_line("{shelter}: review")
+    .filter(line => line.ends_with("(name, born, phone)"))
+    .map(line => line.words().filter_map(word => Id.parse(word)))
+  at_start = @replica_at(shelter)
   var answers = List<Text>()
-  for line in @run_line("{shelter}: review") {
-    if not line.ends_with("(name, born, phone)") { continue }
-    ids = line.words().filter(word => Id.parse(word) is not none)
-    answers += @run_line("{shelter}: claim {ids.join(" ")} {reason}")
+  for line in lines {
+    ids = ids_in_set(lines, line)
+    if reason_to_leave(at_start, ids) is some(why) {
+      answers.push_unique("{shelter}: left to staff: {ids.map(id => "{id}").join(", ")} ({why})")
+    } else {
+      answers += @run_line("{shelter}: claim {line[0]} {line[1]} {reason}")
+    }
+
     if answers.any(answer => answer.contains("crashed while saving")) { break }
   }
 
   if answers.is_empty() { ["{shelter}: nothing to accept"] } else { answers }
+}
+
+// A group goes by the same id in every line of a review.
+fn ids_in_set(lines: [List<Id>], line: [Id]) -> List<Id> {
+  var ids = Set.of(line)
+  for _ in lines {
+    for other in lines {
+      if other.any(id => ids.has(id)) { ids.extend(other) }
+    }
+  }
+
+  ids.keys().sorted()
+}
+
+fn reason_to_leave(replica: Replica, ids: [Id]) -> Text? {
+  members = ids.map(id => groups.group_of(replica, id).members)
+  in_order = replica.changes.keys().sorted()
+  for id in in_order {
+    :different_people(first, second, _) = replica.changes[id] else continue
+    if not replica.is_retracted(id) and are_in_two(members, first, second) { return "denial {id}" }
+  }
+
+  none
+}
+
+fn are_in_two(members: [List<Id>], first: Id, second: Id) -> Bool {
+  members.any(group => group.has(first) and not group.has(second))
+    and members.any(group => group.has(second))
 }
 
 fn Session.changes_at(self, shelter: Str) -> Map<Id, Action>? {
@@ -77,7 +114,7 @@ fn Session.dispute_count(edit self, shelter: Str) -> Int {
   @run_line("{shelter}: review").count(line => line.contains("disputed"))
 }
 
-test "accept does just what typing the claims would, and a crash loses none that it confirmed" (
+test "accept does just what the model does by hand, and a crash loses none that it confirmed" (
   seed: u32,
 ) {
   var session = Session.new(seed), rng = random.new(seed)
@@ -98,7 +135,7 @@ test "accept does just what typing the claims would, and a crash loses none that
       var by_hand = copy session
       disputes = session.dispute_count(shelter)
       answers = session.run_line("{shelter}: accept round {round}")
-      expect answers == by_hand.type_claims(shelter, "round {round}")  // Rule 15.
+      expect answers == by_hand.accept_by_hand(shelter, "round {round}")  // Rule 15.
       for line in ["restart {shelter}", "status"] {
         expect session.run_line(line) == by_hand.run_line(line)
       }
