@@ -549,6 +549,49 @@ test "a likely duplicate has two details that agree, or a name and no birth date
   })
 }
 
+test "a birth date agrees with a longer one only by whole parts that include a year"
+    with scenarios {
+  with_tool(() => {
+    result = run_lines([
+      "shelters n",
+      `n: register name="Ana Silva" born=1980`,
+      `n: register name="Ana Silva" born=01/02/1980`,
+      `n: register name="Bao Tran" born=1971-05`,
+      `n: register name="Bao Tran" born=1971/05/06`,
+      `n: register name="Dara Walsh" born=4MAY1990`,
+      `n: register name="Dara Walsh" born="May 1990"`,
+      `n: register name="Dara Walsh" born="June 1990"`,
+      `n: register name="Emre Novak" born=8`,
+      `n: register name="Emre Novak" born=8`,
+      `n: register name="Hana Haddad" born=05-06`,
+      `n: register name="Hana Haddad" born=1971-05-06`,
+      `n: register name="Goran Petrov" born=1960-07`,
+      `n: register name="Goran Petrov" born=1960-03-07`,
+      "n: review",
+    ])
+    expect result.exit_code == 0 and result.stderr == ""
+    expect result.stdout.lines() == [
+      "n: registered n-1",
+      "n: registered n-2",
+      "n: registered n-3",
+      "n: registered n-4",
+      "n: registered n-5",
+      "n: registered n-6",
+      "n: registered n-7",
+      "n: registered n-8",
+      "n: registered n-9",
+      "n: registered n-10",
+      "n: registered n-11",
+      "n: registered n-12",
+      "n: registered n-13",
+      `n: maybe n-1 "Ana Silva" = n-2 "Ana Silva" (name, born)`,
+      `n: maybe n-3 "Bao Tran" = n-4 "Bao Tran" (name, born)`,
+      `n: maybe n-5 "Dara Walsh" = n-6 "Dara Walsh" (name, born)`,
+      `n: maybe n-8 "Emre Novak" = n-9 "Emre Novak" (name, born)`,
+    ]
+  })
+}
+
 test "a review compares all that a group shows now, even in conflict" with scenarios {
   with_tool(() => {
     result = run_lines([
@@ -951,6 +994,50 @@ test "accept claims neither match for someone who agrees with both of two twins"
       "n: nothing to accept",
       `n: group n-1: n-1 "Maria Silva"`,
       `n: group n-2: n-2 "Mario Silva", n-3 "Mario Silva"`,
+    ]
+  })
+}
+
+test "accept doesn't join a father and son whose birth dates only share digits" with scenarios {
+  with_tool(() => {
+    result = run_lines([
+      "shelters n",
+      `n: register name="Jose Costa" born=20/10/1975 phone=555-0101`,
+      `n: register name="Jose Costa" born=2010 phone=555-0101`,
+      `n: register name="Omar Haddad" born=8 phone=555-0102`,
+      `n: register name="Omar Haddad" born=1980-02-01 phone=555-0102`,
+      `n: register name="Bao Tran" born=1/11/1980 phone=555-0103`,
+      `n: register name="Bao Tran" born=11/1/1980 phone=555-0103`,
+      `n: register name="Dara Walsh" born=19800201 phone=555-0104`,
+      `n: register name="Dara Walsh" born=1980-02-01 phone=555-0104`,
+      `n: register name="Emre Novak" born=8 phone=555-0105`,
+      `n: register name="Emre Novak" born="8 May 1980" phone=555-0105`,
+      "n: review",
+      "n: accept",
+      "n: find born=2010",
+    ])
+    expect result.exit_code == 0 and result.stderr == ""
+    expect result.stdout.lines() == [
+      "n: registered n-1",
+      "n: registered n-2",
+      "n: registered n-3",
+      "n: registered n-4",
+      "n: registered n-5",
+      "n: registered n-6",
+      "n: registered n-7",
+      "n: registered n-8",
+      "n: registered n-9",
+      "n: registered n-10",
+      `n: maybe n-1 "Jose Costa" = n-2 "Jose Costa" (name, phone)`,
+      `n: maybe n-3 "Omar Haddad" = n-4 "Omar Haddad" (name, phone)`,
+      `n: maybe n-5 "Bao Tran" = n-6 "Bao Tran" (name, phone)`,
+      `n: maybe n-7 "Dara Walsh" = n-8 "Dara Walsh" (name, phone)`,
+      `n: maybe n-9 "Emre Novak" = n-10 "Emre Novak" (name, phone)`,
+      "n: nothing to accept",
+      "n: group n-1, 1 registration",
+      `n:   n-1: name "Jose Costa", born "20/10/1975", phone "555-0101"`,
+      "n: group n-2, 1 registration",
+      `n:   n-2: name "Jose Costa", born "2010", phone "555-0101"`,
     ]
   })
 }
