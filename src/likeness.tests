@@ -103,3 +103,44 @@ test "values agree exactly when the model says so" (seed: u32, detail: Detail) {
     }
   }
 }
+
+// What a written date says about a birth. It needn't say everything.
+data Birth { year: Int? = none, month: Int? = none, day: Int? = none, age: Int? = none }
+
+// The numbers are made of few digits, so that they often run together in the same way.
+fn some_birth(edit rng: random.Rng) -> (Text, Birth) {
+  year = [1911, 1980, 2001, 2010, 2011][rng.below(5)]
+  (month, month_name) = [(1, "Jan"), (2, "FEB"), (10, "oct"), (11, "Nov")][rng.below(4)]
+  day = [1, 2, 8, 11, 19, 20][rng.below(6)]
+  (mm, dd) = (month.zero_pad(2), day.zero_pad(2))
+  match rng.below(10) {
+    0 => ("{year}-{mm}-{dd}", Birth { year, month, day })
+    1 => ("{year}.{month}.{day}", Birth { year, month, day })
+    2 => ("{year}{mm}{dd}", Birth { year, month, day })
+    3 => ("{dd}/{mm}/{year}", Birth { year, month, day })
+    4 => ("{day}/{month}/{year}", Birth { year, month, day })
+    5 => ("{day}{month_name}{year}", Birth { year, month, day })
+    6 => ("{month}/{year}", Birth { year, month })
+    7 => ("{year}-{mm}", Birth { year, month })
+    8 => ("{year}", Birth { year })
+    else => ("{day}", Birth { age: day })
+  }
+}
+
+// This knows the calendar, and not the rule.
+fn could_be_one_birth(one: Birth, another: Birth) -> Bool {
+  one.age == another.age
+    and one.year == another.year
+    and (one.month is none or another.month is none or one.month == another.month)
+    and (one.day is none or another.day is none or one.day == another.day)
+}
+
+test "dates agree only if they could be one person's, however each is written" (seed: u32) {
+  var rng = random.new(seed)
+  births = List.filled_by(20, _ => some_birth(edit rng))
+  for (one, first) in births {
+    for (another, second) in births {
+      if not could_be_one_birth(first, second) { expect not agree(:born, one, another) }
+    }
+  }
+}
