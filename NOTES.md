@@ -58,6 +58,7 @@ None.
   merge or split. A registration's id never changes.
 - In a search or a review, a digit is 0 to 9 in any script, so ² and Ⅷ are punctuation. The letters ʼ
   and ʻ are ignored as accents are, unless the text has no other letter or digit.
+- A birth date is split before its accents are dropped, so a ʼ between two digits parts them.
 - An id that isn't known to be a registration's is searched for as a name, so `find n-9` has the
   words n and 9.
 - A registration's id finds its group, and no names, as soon as a claim, a denial or a correction

@@ -10,7 +10,10 @@ const names: List<Text> = [
   "", "ana", "anna", "ana silva", "silva anna", "ana maria silva", "maria silva", "bao tran",
 ]
 
-const dates: List<Text> = ["", "unknown", "1980", "1980 02", "19800201", "19801130", "1955"]
+const dates: List<Text> = [
+  "", "unknown", "1980", "1980 02", "1980 02 01", "1980 11 30", "19800201", "19801130", "1955",
+]
+
 const phones: List<Text> = ["", "none", "555 0101", "5550101", "555", "5550177"]
 
 fn some_value(edit rng: random.Rng, field: Field) -> Text {

@@ -10,28 +10,49 @@ pub table Detail | field: Field {
   phone          | :phone
 }
 
+const digits_in_year = 4
 const shortest_misspelled_word = 4
 const longest_stem = 32  // This changes no answer. It keeps a huge word from filling memory.
 
 // The form in which a value is compared, or none if it counts as missing. A name's words are
-// sorted.
+// sorted, and a date's parts have a space between them.
 pub fn plain_form(detail: Detail, value: Str) -> Text? {
-  text = matching.plain_value(detail.field, value)
   match detail {
-    :name => if unicode.trim(text).is_empty() {
-      none
-    } else {
-      unicode.words(text).sorted().join(" ")
+    :name => {
+      words = unicode.words(matching.plain_value(:name, value)).sorted().join(" ")
+      if words.is_empty() { none } else { words }
     }
-    :born | :phone => if text.chars.any(char => unicode.is_digit(char)) { text } else { none }
+    :born => if_any_digit(date_parts(value).join(" "))
+    :phone => if_any_digit(matching.plain_value(:phone, value))
   }
+}
+
+fn if_any_digit(take text: Text) -> Text? {
+  if text.chars.any(char => unicode.is_digit(char)) { text } else { none }
+}
+
+// A date is split at spaces, at punctuation, and where a digit meets a letter.
+fn date_parts(date: Str) -> List<Text> {
+  var spaced = "", was_digit = false
+  for char in date.chars {
+    is_digit = unicode.is_digit(char)
+    if is_digit != was_digit { spaced.push(' ') }
+    spaced.push_char(char)
+    was_digit = is_digit
+  }
+
+  matching.plain_words(spaced)
+}
+
+fn is_year(part: Str) -> Bool {
+  part.char_count() == digits_in_year and part.chars.all(char => unicode.is_digit(char))
 }
 
 // For each of these distinct plain forms, the positions of those that it agrees with, itself too.
 pub fn agreements(detail: Detail, forms: [Text]) -> List<List<Size>> {
   pairs: List<(Size, Size)> = match detail {
     :name => agreeing_names(forms.map(form => unicode.words(form)))
-    :born => nested_dates(forms)
+    :born => nested_dates(forms.map(form => unicode.words(form)))
     :phone => []
   }
 
@@ -44,18 +65,20 @@ pub fn agreements(detail: Detail, forms: [Text]) -> List<List<Size>> {
   found
 }
 
-// Each date that contains another, with that one. It looks up the parts that are as long as a date.
-fn nested_dates(dates: [Text]) -> List<(Size, Size)> {
-  var position = Map<Text, Size>(), pairs = Set<(Size, Size)>()
-  for at, date in dates { position[date] = at }
-  sizes = Set.of(dates.map(date => date.size))
+// Each date whose parts include all of another's, together and in order, with that one. The other
+// has to have a year. It looks up each run of parts that's as long as such a date.
+fn nested_dates(dates: [List<Str>]) -> List<(Size, Size)> {
+  var with_year = Map<List<Str>, Size>(), pairs = Set<(Size, Size)>()
+  for at, date in dates {
+    if date.any(is_year) { with_year[date] = at }
+  }
+
+  sizes = Set.of(with_year.map((date, _) => date.size))
   for at, date in dates {
     for size in sizes {
       if size >= date.size { continue }
       for start in 0..=date.size - size {
-        if date.slice(start, start + size) is some(part) and position.get(part) is some(other) {
-          pairs.add((at, other))
-        }
+        if with_year.get(date[start..start + size]) is some(other) { pairs.add((at, other)) }
       }
     }
   }

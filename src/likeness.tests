@@ -23,6 +23,15 @@ test agree {
   :born, "1980", "01 Feb 1980"            => true
   :born, "١٩٨٠/٠٢", "1980-02-01"          => true
   :born, "1980-02-01", "01-02-1980"       => false
+  :born, "1980", "௧/1980"                 => true
+  :born, "௧௯௮௦", "௧௯௮௦-௦௨"                => true
+  :born, "1980年2月", "1980 年 2 月 1 日" => true
+  :born, "FÉV1980", "1 fe\u{301}v. 1980"  => true
+  :born, "1ʼ11ʼ1980", "11ʼ1ʼ1980"         => false
+  :born, "1/2/1980", "01/02/1980"         => false
+  :born, "1980", "19800201"               => false
+  :born, "19800", "19800-1"               => false
+  :born, "June 8", "June 8, 1980"         => false
   :born, "unknown", "unknown"             => false
   :phone, "(555) 0101", "555-0101"        => true
   :phone, "555-0101", "1-555-0101"        => false
@@ -45,12 +54,30 @@ pub fn should_agree(detail: Detail, one: Str, another: Str) -> Bool {
     :name if a.size == 1 or b.size == 1 => a == b
     :name => can_pair(a, b, true) or can_pair(b, a, true)
     :born | :phone if not has_digit(one) or not has_digit(another) => false
-    :born => a.join("").contains(b.join("")) or b.join("").contains(a.join(""))
+    :born => {
+      (first, second) = (parts_of(one), parts_of(another))
+      first == second or is_year_within(first, second) or is_year_within(second, first)
+    }
     :phone => a.join("") == b.join("")
   }
 }
 
 pub fn has_digit(value: Str) -> Bool { value.bytes.any(byte => byte.is_digit()) }
+
+fn parts_of(date: Str) -> List<List<u8>> {
+  date.words()
+    .list()
+    .flat_map(word => word.bytes.chunks_by(byte => byte.is_digit()).map(part => copy part))
+}
+
+fn is_year_within(parts: [List<u8>], others: [List<u8>]) -> Bool {
+  if not parts.any(part => part.size == 4 and part[0].is_digit()) { return false }
+  for start in 0..others.size {
+    if others[start..].first_items(parts.size) == parts { return true }
+  }
+
+  false
+}
 
 // Tries every way of giving each word its own one of the others.
 fn can_pair(words: [Str], others: [Str], may_differ: Bool) -> Bool {
@@ -88,7 +115,8 @@ fn some_word(edit rng: random.Rng, letters: [Str]) -> Text {
 test "values agree exactly when the model says so" (seed: u32, detail: Detail) {
   var rng = random.new(seed)
   letters: List<Str> = if detail == :name { ["a", "я"] } else { ["1", "2", "я"] }
-  words = List.filled_by(12, _ => some_word(edit rng, letters))
+  var words = List.filled_by(12, _ => some_word(edit rng, letters))
+  if detail == :born { words.extend(["1212", "2121", "1212я"]) }  // Few of the others are years.
   values = List.filled_by(25, _ => {
     List.filled_by(rng.between(0, 4), _ => words[rng.below(words.size)][..]).join(" ")
   })

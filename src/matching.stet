@@ -19,6 +19,11 @@ pub fn Query.matches(self, value: Str) -> Bool {
 // A value without its case, accents or punctuation.
 pub fn plain_value(field: Field, value: Str) -> Text { comparable(field, value, punctuation: "") }
 
+// The words between spaces and punctuation, without their case or accents.
+pub fn plain_words(text: Str) -> List<Text> {
+  unicode.words(fold(replace_punctuation(unicode.nfc(text), " "))).map(word => copy word)
+}
+
 // The order of a number's parts matters, and how they're separated doesn't.
 table is_one_piece(field: Field) -> Bool {
   :phone or :born         => true
@@ -29,8 +34,10 @@ table is_one_piece(field: Field) -> Bool {
 fn comparable(field: Field, text: Str, punctuation: Str) -> Text {
   // Composing comes first, or letters on either side of a hyphen could merge in a value alone.
   spaced = replace_punctuation(unicode.nfc(text), punctuation)
-  plain = if is_one_piece(field) { unicode.words(spaced).join("") } else { spaced }
+  fold(if is_one_piece(field) { unicode.words(spaced).join("") } else { spaced })
+}
 
+fn fold(plain: Str) -> Text {
   // Unicode counts ʼ and ʻ as letters, and they fold to ', which staff may well type for them.
   folded = text_search.fold(plain).replace("'", "")
 
