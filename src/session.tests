@@ -197,3 +197,58 @@ test "whom accept joins never depends on who was registered first" (seed: u32) {
   rng.shuffle(edit order)
   expect groups_after_accept(people, verdicts, order) == expected
 }
+
+// Staff at two shelters register people who are alike, and claim, deny and retract among them. The
+// network is poor, so a claim may arrive before its registrations, or a retraction before its
+// claim.
+fn Session.do_some_work(edit self, edit rng: random.Rng) {
+  for _ in 0..rng.between(4, 12) {
+    shelter = ["a", "b"][rng.below(2)]
+    replica = @replica_at(shelter)
+    records = replica.changes.keys().filter(id => replica.has_registration(id))
+    verdicts = replica.changes.keys().filter(id => replica.changes[id].subjects().size == 2)
+    pair = rng.sample(records, min(records.size, 2)).map(id => "{id}").join(" ")
+    command = match rng.below(10) {
+      0 if records.size >= 2 => "deny {pair}"
+      1..=2 if records.size >= 2 => "claim {pair}"
+      3..=5 if not verdicts.is_empty() => "retract {verdicts[rng.below(verdicts.size)]}"
+      else => "register {some_person(edit rng)}"
+    }
+
+    _ = @run_line("{shelter}: {command}")
+    _ = @run_line("wait {rng.below(3)}")
+  }
+}
+
+// Has each shelter accept several times, with work in between, and checks every answer with the
+// session before and after it.
+fn check_each_accept(seed: u32, check: fn(Session, Str, [Text], Session)) {
+  var session = Session.new(seed), rng = random.new(seed)
+  _ = session.run_line("shelters a b")
+  _ = session.run_line("network loss=40 repeat=10 delay=1..6")
+  for shelter in ["a", "b", "a", "b", "a"] {
+    session.do_some_work(edit rng)
+    before = copy session
+    answers = session.run_line("{shelter}: accept")
+    check(before, shelter, answers, session)
+  }
+}
+
+fn are_in_one_group(replica: Replica, one: Id, another: Id) -> Bool {
+  groups.group_of(replica, one).members.has(another)
+}
+
+test "accept never joins two people whom staff have denied or parted, through any chain" (
+  seed: u32,
+) {
+  check_each_accept(seed, (before, shelter, _, after) => {
+    (was, now) = (before.replica_at(shelter), after.replica_at(shelter))
+    for id, action in was.changes {
+      [first, second] = action.subjects() else continue
+      says_apart = was.is_retracted(id) == (action is :same_person(_, _, _))
+      if says_apart and not are_in_one_group(was, first, second) {
+        expect not are_in_one_group(now, first, second)  // Rule 17.
+      }
+    }
+  })
+}
