@@ -27,7 +27,8 @@ None.
 14. Shelters that hold the same changes give the same review.
 15. `accept` only claims pairs that the review listed with all three details when the command began.
 16. Every claim that `accept` confirms survives a crash.
-17. `accept` never joins the two registrations of a standing denial, even through a chain.
+17. `accept` never joins the two registrations of a standing denial or of a retracted claim, even
+    through a chain.
 
 ## Other rules that a user would notice
 - A registration needs one detail that isn't blank, but not a name, since some evacuees can't give one.

@@ -8,7 +8,7 @@ import ./groups
 import ./replica { Replica }
 
 // Why a set is left to staff.
-pub type Doubt = denial(Id)
+pub type Doubt = denial(Id) | retracted_claim(Id)
 
 pub type Step = join(first: Id, second: Id) | leave(ids: List<Id>, Doubt)
 
@@ -49,11 +49,16 @@ fn set_around(replica: Replica, partners: Map<Id, List<Id>>, start: Id) -> Set<I
   graph.reachable([start], id => groups.neighbors(replica, id) + (partners.get(id) else []))
 }
 
+// The first reason that applies, and of several denials or claims, the first by id.
 fn doubt_about(replica: Replica, members: Set<Id>) -> Doubt? {
-  denial = changes_between_groups(replica, members)
-    .filter(id => replica.denials.has(id) and not replica.is_retracted(id))
-    .min()
-  :denial(try denial)
+  between = changes_between_groups(replica, members)
+  denials = between.filter(id => replica.denials.has(id) and not replica.is_retracted(id))
+  if denials.min() is some(id) { return :denial(id) }
+
+  // A claim between two groups has been retracted, or they'd be one.
+  claims = between.filter(id => replica.changes[id] is :same_person(_, _, _))
+  if claims.min() is some(id) { return :retracted_claim(id) }
+  none
 }
 
 // The claims and denials, retracted or not, that name two of these who are in different groups.

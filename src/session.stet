@@ -178,6 +178,7 @@ fn describe_refusal(refusal: Refusal) -> Text {
 fn describe_doubt(doubt: Doubt) -> Text {
   match doubt {
     :denial(id) => "denial {id}"
+    :retracted_claim(id) => "retracted claim {id}"
   }
 }
 

@@ -98,6 +98,13 @@ fn reason_to_leave(replica: Replica, ids: [Id]) -> Text? {
     if not replica.is_retracted(id) and are_in_two(members, first, second) { return "denial {id}" }
   }
 
+  for id in in_order {
+    :same_person(first, second, _) = replica.changes[id] else continue
+    if replica.is_retracted(id) and are_in_two(members, first, second) {
+      return "retracted claim {id}"
+    }
+  }
+
   none
 }
 
@@ -250,5 +257,13 @@ test "accept never joins two people whom staff have denied or parted, through an
         expect not are_in_one_group(now, first, second)  // Rule 17.
       }
     }
+  })
+}
+
+test "accept leaves to staff just the sets that the model does, for the same reasons" (seed: u32) {
+  check_each_accept(seed, (before, shelter, answers, after) => {
+    var by_hand = copy before
+    expect answers == by_hand.accept_by_hand(shelter, "")
+    expect after.changes_at(shelter) == by_hand.changes_at(shelter)
   })
 }
