@@ -1124,6 +1124,43 @@ test "a set that's left is answered in its place, with its first denial or else 
   })
 }
 
+test "accept leaves a set of more than five registrations to staff" with scenarios {
+  with_tool(() => {
+    result = run_lines([
+      "shelters n",
+      "n: register name=Unknown born=1900-01-01 phone=000",
+      "n: register name=Unknown born=1900-01-01 phone=000",
+      "n: register name=Unknown born=1900-01-01 phone=000",
+      "n: register name=Unknown born=1900-01-01 phone=000",
+      "n: register name=Unknown born=1900-01-01 phone=000",
+      "n: register name=Unknown born=1900-01-01 phone=000",
+      "n: accept",
+      "n: claim n-1 n-2",
+      "n: claim n-2 n-3",
+      "n: claim n-4 n-5",
+      "n: accept",
+      `n: correct n-6 name="Ana Silva"`,
+      "n: accept",
+    ])
+    expect result.exit_code == 0 and result.stderr == ""
+    expect result.stdout.lines() == [
+      "n: registered n-1",
+      "n: registered n-2",
+      "n: registered n-3",
+      "n: registered n-4",
+      "n: registered n-5",
+      "n: registered n-6",
+      "n: left to staff: n-1, n-2, n-3, n-4, n-5, n-6 (6 registrations)",
+      "n: claim n-7 says n-1 = n-2",
+      "n: claim n-8 says n-2 = n-3",
+      "n: claim n-9 says n-4 = n-5",
+      "n: left to staff: n-1, n-4, n-6 (6 registrations)",
+      "n: n-10 corrects the name of n-6",
+      "n: claim n-11 says n-1 = n-4",
+    ]
+  })
+}
+
 test "the status shows a shelter that's down" with scenarios {
   with_tool(() => {
     expect run_lines(["shelters a b", "crash a", "status"]).stdout.lines() == [

@@ -91,6 +91,19 @@ expect_lines out 3000 'a: claim'
 expect_lines out 1 'nothing to accept'
 expect_lines out 2 '36,000 changes, 27,000 groups'
 
+# 1,000 placeholders make half a million matches. Accept claims none, and goes on to a real pair.
+# A denial, even about others, has each match checked against it.
+awk 'BEGIN {
+  print "shelters a"
+  for (i = 0; i < 1000; i++) print "a: register name=Unknown born=1900-01-01 phone=000"
+  for (i = 0; i < 3; i++) print "a: register name=Twice" (i % 2) " born=1980 phone=555"
+  print "a: deny a-1001 a-1002\na: accept\nstatus"
+}' > placeholders
+"$PROGRAM" run placeholders > out
+expect_lines out 1 "a: left to staff: $(seq -s ', ' -f 'a-%g' 1000) (1,000 registrations)"
+expect_lines out 1 'a: claim a-1005 says a-1001 = a-1003'
+expect_lines out 1 '1,005 changes, 1,002 groups'
+
 "$PROGRAM" drill --shelters 10 --steps 5000 > drill
 grep 'the running shelters' drill | tail -n 1 > verdict
 expect_lines verdict 1 'the same groups'
