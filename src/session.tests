@@ -267,3 +267,12 @@ test "accept leaves to staff just the sets that the model does, for the same rea
     expect after.changes_at(shelter) == by_hand.changes_at(shelter)
   })
 }
+
+test "accept never makes a group of more than five registrations" (seed: u32) {
+  check_each_accept(seed, (before, shelter, _, after) => {
+    earlier = groups.all_groups(before.replica_at(shelter)).map(group => group.members)
+    for group in groups.all_groups(after.replica_at(shelter)) {
+      if not earlier.has(group.members) { expect group.members.size <= 5 }  // Rule 18.
+    }
+  })
+}
