@@ -29,6 +29,7 @@ None.
 16. Every claim that `accept` confirms survives a crash.
 17. `accept` never joins the two registrations of a standing denial or of a retracted claim, even
     through a chain.
+18. `accept` never makes a group of more than five registrations.
 
 ## Other rules that a user would notice
 - A registration needs one detail that isn't blank, but not a name, since some evacuees can't give one.

@@ -7,8 +7,10 @@ import ./duplicates { Suggestion }
 import ./groups
 import ./replica { Replica }
 
+const largest_group = 5
+
 // Why a set is left to staff.
-pub type Doubt = denial(Id) | retracted_claim(Id)
+pub type Doubt = denial(Id) | retracted_claim(Id) | too_many(registrations: Size)
 
 pub type Step = join(first: Id, second: Id) | leave(ids: List<Id>, Doubt)
 
@@ -58,7 +60,7 @@ fn doubt_about(replica: Replica, members: Set<Id>) -> Doubt? {
   // A claim between two groups has been retracted, or they'd be one.
   claims = between.filter(id => replica.changes[id] is :same_person(_, _, _))
   if claims.min() is some(id) { return :retracted_claim(id) }
-  none
+  if members.size > largest_group { :too_many(members.size) } else { none }
 }
 
 // The claims and denials, retracted or not, that name two of these who are in different groups.

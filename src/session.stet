@@ -179,6 +179,7 @@ fn describe_doubt(doubt: Doubt) -> Text {
   match doubt {
     :denial(id) => "denial {id}"
     :retracted_claim(id) => "retracted claim {id}"
+    :too_many(count) => count.with_noun("registration", "registrations")
   }
 }
 

@@ -105,7 +105,8 @@ fn reason_to_leave(replica: Replica, ids: [Id]) -> Text? {
     }
   }
 
-  none
+  count = members.sum(group => group.size)
+  if count > 5 { "{count} registrations" } else { none }
 }
 
 fn are_in_two(members: [List<Id>], first: Id, second: Id) -> Bool {
