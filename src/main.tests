@@ -287,6 +287,38 @@ test "a date of birth is found whatever its separators, but only in the same ord
   })
 }
 
+test "a search with a stray = is refused, unless it finds somebody" with scenarios {
+  with_tool(() => {
+    result = run_lines([
+      "shelters n",
+      `n: register name="Ana Silva" born=1980 phone=555-0199`,
+      `n: register name=Bo note="bed=12"`,
+      "n: find name=Ana born=1980",
+      "n: find Phone=555-0199",
+      "n: find phone = 555-0199",
+      "n: find age=5",
+      "n: find phone=555-0100",
+      "n: find Zed",
+      "n: find note=bed=12",
+      "n: find note=bed=13",
+    ])
+    expect result.exit_code == 0 and result.stderr == ""
+    expect result.stdout.lines() == [
+      "n: registered n-1",
+      "n: registered n-2",
+      "n: refused: search one detail, as in find phone=555-0199",
+      "n: refused: search one detail, as in find phone=555-0199",
+      "n: refused: search one detail, as in find phone=555-0199",
+      "n: refused: search one detail, as in find phone=555-0199",
+      `n: nobody matches "phone=555-0100"`,
+      `n: nobody matches "Zed"`,
+      "n: group n-2, 1 registration",
+      `n:   n-2: name "Bo", note "bed=12"`,
+      "n: refused: search one detail, as in find phone=555-0199",
+    ]
+  })
+}
+
 test "a partition replaces the one before it" with scenarios {
   with_tool(() => {
     result = run_lines([
