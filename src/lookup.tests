@@ -332,3 +332,27 @@ test "even one that looks like a query, or changes when it's composed or folded"
     each("a-1", "phone=5", "ᄀ-ᅡ", "и-\u{306}", "=\u{338}a", "ΟΔΟΣ-Σ", "ـ", "ʻ", "ʼ-ʼ", "\u{301}"),
   )
 }
+
+const ana: List<(Field, Text)> = [
+  (:name, "Ana Silva"),
+  (:born, "1980"),
+  (:home, "Riverside"),
+  (:phone, "555-0199"),
+  (:note, "bed=12"),
+]
+
+// One of her details, rightly given, with a label that may be miswritten or unknown.
+fn some_clue(edit rng: random.Rng) -> Text {
+  (field, value) = ana[rng.below(ana.size)]
+  labels: List<Text> = [field.name, field.name.upper_ascii(), "{field.name}s", "id", ""]
+  "{labels[rng.below(labels.size)]}{["=", "=", " = ", " =", "= ", "=="][rng.below(6)]}{value}"
+}
+
+test "staff who give someone's own details are never told that nobody matches" (seed: u32) {
+  var rng = random.new(seed)
+  replica = replica_of([Change { id: id("a-1"), action: :register(ana) }])
+  clues = List.filled_by(rng.between(1, 3), _ => some_clue(edit rng))
+  answer = find(replica, each("", "Ana ") + clues.join(each(" ", ", ")))
+  expect answer == find(replica, "a-1")
+    or answer == ["refused: search one detail, as in find phone=555-0199"]
+}
