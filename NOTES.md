@@ -19,7 +19,7 @@ None.
 9. A detail or a reason that's shown in quotes, if typed back as shown, is saved as the same text,
    control characters aside.
 10. Searching a detail for a value that a registration has or had, with a letter or digit in it,
-    finds that registration's group.
+    finds that registration's group, even if the value has an `=` in it.
 11. Shelters reach each other exactly when the latest partition puts them together.
 12. While a shelter holds a standing denial, it never suggests joining those two people, or lets its
     staff join them, even through a chain. If they're joined anyway, it shows the dispute.

@@ -21,13 +21,22 @@ pub fn list_groups(replica: Replica) -> List<Text> {
 
 // The whole story of each group that matches a registration's id, or a search of one detail.
 pub fn find(replica: Replica, query: Str) -> List<Text> {
+  (field, wanted) = read_query(query)
   records = if Id.parse(query) is some(id) and replica.knows_of_registration(id) {
     List.filled(1, id)
   } else {
-    details.search(replica, read_query(query))
+    details.search(replica, Query.new(field, wanted))
   }
 
-  if records.is_empty() { return ["nobody matches {quoted(query)}"] }
+  if records.is_empty() {
+    // A value may have an = in it, so that's only taken for a mistake once nobody has been found.
+    if wanted.has('=') {
+      return ["refused: search one detail, as in find phone=555-0199"]
+    }
+
+    return ["nobody matches {quoted(query)}"]
+  }
+
   groups.groups_of(replica, records).flat_map(group => describe_group(replica, group))
 }
 
@@ -38,13 +47,14 @@ pub fn review(replica: Replica) -> List<Text> {
   if lines.is_empty() { ["nothing to review"] } else { lines }
 }
 
-// It's for a name, unless it begins with a detail, as in phone=555.
-fn read_query(query: Str) -> Query {
+// The detail to search, and what to look for. It's a name, unless it begins with a detail, as in
+// phone=555.
+fn read_query(query: Str) -> (Field, Str) {
   if query.cut('=') is (name, some(rest)) and Field.from_name(name) is some(field) {
-    return Query.new(field, rest)
+    return (field, rest)
   }
 
-  Query.new(:name, query)
+  (:name, query)
 }
 
 fn describe_group(replica: Replica, group: Group) -> List<Text> {

@@ -317,6 +317,8 @@ fn expect_found_by(field: Field, value: Str) {
   lines = find(replica, "{field.name}={value}")
   if has_letter_or_digit(value) {
     expect lines == find(replica, "a-1") + find(replica, "b-1")
+  } else if value.has('=') {
+    expect lines == ["refused: search one detail, as in find phone=555-0199"]
   } else {
     expect lines.size == 1 and lines[0].starts_with("nobody matches")
   }
@@ -331,6 +333,10 @@ test "even one that looks like a query, or changes when it's composed or folded"
     each(Field.all),
     each("a-1", "phone=5", "ᄀ-ᅡ", "и-\u{306}", "=\u{338}a", "ΟΔΟΣ-Σ", "ـ", "ʻ", "ʼ-ʼ", "\u{301}"),
   )
+}
+
+test "or one with an = in it" {
+  expect_found_by(each(Field.all), each("=a", "a=", "a = b=c", "Ana born=1980", "=", "?=="))
 }
 
 const ana: List<(Field, Text)> = [
