@@ -22,7 +22,7 @@ pub fn plain_form(detail: Detail, value: Str) -> Text? {
       words = unicode.words(matching.plain_value(:name, value)).sorted().join(" ")
       if words.is_empty() { none } else { words }
     }
-    :born => if_any_digit(date_parts(value).join(" "))
+    :born => if_any_digit(spaced_parts(value))
     :phone => if_any_digit(matching.plain_value(:phone, value))
   }
 }
@@ -32,7 +32,7 @@ fn if_any_digit(take text: Text) -> Text? {
 }
 
 // A date is split at spaces, at punctuation, and where a digit meets a letter.
-fn date_parts(date: Str) -> List<Text> {
+fn spaced_parts(date: Str) -> Text {
   var spaced = "", was_digit = false
   for char in date.chars {
     is_digit = unicode.is_digit(char)
@@ -52,7 +52,7 @@ fn is_year(part: Str) -> Bool {
 pub fn agreements(detail: Detail, forms: [Text]) -> List<List<Size>> {
   pairs: List<(Size, Size)> = match detail {
     :name => agreeing_names(forms.map(form => unicode.words(form)))
-    :born => nested_dates(forms.map(form => unicode.words(form)))
+    :born => nested_dates(forms)
     :phone => []
   }
 
@@ -67,10 +67,10 @@ pub fn agreements(detail: Detail, forms: [Text]) -> List<List<Size>> {
 
 // Each date whose parts include all of another's, together and in order, with that one. The other
 // has to have a year. It looks up each run of parts that's as long as such a date.
-fn nested_dates(dates: [List<Str>]) -> List<(Size, Size)> {
-  var with_year = Map<List<Str>, Size>(), pairs = Set<(Size, Size)>()
+fn nested_dates(dates: [Text]) -> List<(Size, Size)> {
+  var with_year = Map<Str, Size>(), pairs = Set<(Size, Size)>()
   for at, date in dates {
-    if date.any(is_year) { with_year[date] = at }
+    if date.split(' ').any(is_year) { with_year[date] = at }
   }
 
   sizes = Set.of(with_year.map((date, _) => date.size))
@@ -78,7 +78,9 @@ fn nested_dates(dates: [List<Str>]) -> List<(Size, Size)> {
     for size in sizes {
       if size >= date.size { continue }
       for start in 0..=date.size - size {
-        if with_year.get(date[start..start + size]) is some(other) { pairs.add((at, other)) }
+        end = start + size
+        is_whole = (start == 0 or date[start - 1] == ' ') and (end == date.size or date[end] == ' ')
+        if is_whole and with_year.get(date[start..end]) is some(other) { pairs.add((at, other)) }
       }
     }
   }

@@ -19,9 +19,9 @@ pub fn Query.matches(self, value: Str) -> Bool {
 // A value without its case, accents or punctuation.
 pub fn plain_value(field: Field, value: Str) -> Text { comparable(field, value, punctuation: "") }
 
-// The words between spaces and punctuation, without their case or accents.
-pub fn plain_words(text: Str) -> List<Text> {
-  unicode.words(fold(replace_punctuation(unicode.nfc(text), " "))).map(word => copy word)
+// Drops case and accents, and leaves one space wherever spaces or punctuation part two words.
+pub fn plain_words(text: Str) -> Text {
+  unicode.words(fold(replace_punctuation(unicode.nfc(text), " "))).join(" ")
 }
 
 // The order of a number's parts matters, and how they're separated doesn't.
