@@ -244,6 +244,48 @@ pub fn groups_of(replica: Replica, records: [Id]) -> List<Group> {
   groups
 }
 
+// For each of these registrations, and the others in their groups, the name of its group.
+pub fn names_of(replica: Replica, records: [Id]) -> Map<Id, Id> {
+  claim every record in records { result.has(record) }
+  claim every one, name in result {
+    every another, other_name in result {
+      (name == other_name) == are_linked(replica.changes, one, another)
+    }
+  }
+
+  found = groups_of(replica, records)
+  var names = Map<Id, Id>()
+  for at, group in found {
+    invariant every id, name in names { is_name_of(replica.changes, name, id) }
+    invariant every id: Id {
+      if is_listed(found[..at], id) { names.has(id) }
+    }
+
+    prove every member in group.members { is_name_of(replica.changes, group.name(), member) } by {
+      is_group_of_each_member(replica.changes, group, member)
+    }
+
+    for done, member in group.members {
+      invariant every id, name in names { is_name_of(replica.changes, name, id) }
+      invariant every id: Id {
+        if is_listed(found[..at], id) or group.members[..done].has(id) { names.has(id) }
+      }
+
+      names[member] = group.name()
+    }
+  }
+
+  proof links_are_an_equivalence(replica.changes)
+  names
+}
+
+// It's the first id in that registration's group.
+spec fn is_name_of(changes: Map<Id, Action>, name: Id, record: Id) -> Bool {
+  are_linked(changes, record, name) and every other: Id {
+    if are_linked(changes, record, other) { name <= other }
+  }
+}
+
 // The groups of all the registrations that have arrived.
 pub fn all_groups(replica: Replica) -> List<Group> {
   // Nobody is left out.

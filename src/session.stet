@@ -108,6 +108,20 @@ fn accept(edit simulation: Simulation, name: Str, reason: Str) -> List<Text> {
       }
   }
 
+  // It judges the whole list once too, and claims no pair that the plan leaves to staff.
+  claim acceptance.plan.calls.size <= 1
+  claim before acceptance.plan(replica, judged) {
+    (any duplicates.likely(_, _) returned listed { judged == listed })
+      and if (old simulation).node(name) returns some(node) {
+        replica.changes == node.replica.changes
+      }
+  }
+
+  claim before Simulation.submit(_, _, request) {
+    request is :same_person(first, second, _)
+      and any acceptance.plan(_, _) returned planned { planned.has(:join(first, second)) }
+  }
+
   // All that it asks for is claims of those pairs, each in its order, with the reason, at this
   // shelter.
   claim before Simulation.submit(_, shelter, request) {
