@@ -1,11 +1,12 @@
 // Decides which of the surest matches `accept` claims, and which it leaves to staff. Matches that
 // share a group, directly or through other matches, make a set. Claiming them would make one group
 // of all its registrations, so a set is claimed whole or not at all.
-import graph
 import ./changes { Action, Id }
 import ./duplicates { Suggestion }
 import ./groups { are_linked }
 import ./replica { Replica, was_retracted }
+
+part proofs/acceptance
 
 const largest_group = 5
 
@@ -38,15 +39,23 @@ pub fn plan(replica: Replica, pairs: [Suggestion]) -> List<Step> {
     }
   }
 
+  claim every step in result {
+    if step is :join(first, _) { is_cleared(replica.changes, pairs, first) }
+  }
+
   partners = partners_in(pairs)
   var steps = List<Step>(), judged = Set<Id>(), cleared = Set<Id>()
   for pair in pairs {
+    invariant every id in cleared { is_cleared(replica.changes, pairs, id) }
+
     if not judged.has(pair.first) {
       members = set_around(replica, partners, pair.first)
       judged.add_all(members)
       if doubt_about(replica, members) is some(doubt) {
         steps.push(:leave(members.keys().filter(id => partners.has(id)).sorted(), doubt))
       } else {
+        prove is_whole(replica.changes, pairs, members)
+        prove is_harmless(replica.changes, members)
         cleared.add_all(members)
       }
     }
@@ -57,10 +66,76 @@ pub fn plan(replica: Replica, pairs: [Suggestion]) -> List<Step> {
   steps
 }
 
+// The later changes are the earlier ones, and claims that these steps call for: all of them, or as
+// many as were saved before a crash. Session's accept and Node.submit claim to add no others.
+spec fn follows(steps: [Step], earlier: Map<Id, Action>, later: Map<Id, Action>) -> Bool {
+  (every id, action in earlier { later.get(id) == action }) and every id, action in later {
+    earlier.has(id)
+      or (action is :same_person(first, second, _) and steps.has(:join(first, second)))
+  }
+}
+
+// Accept never joins the two registrations of a standing denial or of a retracted claim, through
+// any chain.
+pub proof fn never_overrules_staff(earlier: Replica, later: Replica, pairs: [Suggestion], id: Id) {
+  claim if plan(earlier, pairs) returns steps
+      and follows(steps, earlier.changes, later.changes)
+      and (is_standing_denial(earlier.changes, id) or is_retracted_claim(earlier.changes, id))
+      and earlier.changes[id] is :same_person(first, second, _)
+        | :different_people(first, second, _)
+      and not are_linked(earlier.changes, first, second) {
+    not are_linked(later.changes, first, second)
+  }
+
+  if plan(earlier, pairs) returns steps
+      and follows(steps, earlier.changes, later.changes)
+      and earlier.changes.get(id)
+        is some(:same_person(first, second, _) | :different_people(first, second, _)) {
+    new_links_are_harmless(earlier, later.changes, pairs, steps, first, second)
+    groups.links_are_an_equivalence(later.changes)
+  }
+}
+
+// Any group that accept adds to ends up with at most five registrations.
+pub proof fn never_makes_a_large_group(
+  earlier: Replica,
+  later: Replica,
+  pairs: [Suggestion],
+  record: Id,
+  added: Id,
+) {
+  claim if plan(earlier, pairs) returns steps
+      and follows(steps, earlier.changes, later.changes)
+      and groups.group_of(later, record) returns group
+      and group.members.has(added)
+      and not are_linked(earlier.changes, record, added) {
+    group.members.size <= 5
+  }
+
+  if plan(earlier, pairs) returns steps
+      and follows(steps, earlier.changes, later.changes)
+      and groups.group_of(later, record) returns group {
+    new_links_are_harmless(earlier, later.changes, pairs, steps, record, added)
+    prove every members: Set<Id> {
+      if holds_group(later.changes, members, record) { group.members.size <= members.size }
+    } by {
+      pigeonhole(group.members, member => member, members.keys())
+    }
+  }
+}
+
 // For each registration that's in a pair, those that it's paired with.
 fn partners_in(pairs: [Suggestion]) -> Map<Id, List<Id>> {
+  claim every pair in pairs {
+    lists(result, pair.first, pair.second) and lists(result, pair.second, pair.first)
+  }
+
   var partners = Map<Id, List<Id>>()
-  for pair in pairs {
+  for at, pair in pairs {
+    invariant every done in pairs[..at] {
+      lists(partners, done.first, done.second) and lists(partners, done.second, done.first)
+    }
+
     partners.get_or_insert(pair.first, []).push(pair.second)
     partners.get_or_insert(pair.second, []).push(pair.first)
   }
@@ -70,7 +145,28 @@ fn partners_in(pairs: [Suggestion]) -> Map<Id, List<Id>> {
 
 // The registrations that would be in this one's group if every pair were claimed.
 fn set_around(replica: Replica, partners: Map<Id, List<Id>>, start: Id) -> Set<Id> {
-  graph.reachable([start], id => groups.neighbors(replica, id) + (partners.get(id) else []))
+  claim result.has(start)
+  claim every member in result { is_followed(replica.changes, partners, result, member) }
+
+  var found = Set.of([start]), pending: List<Id> = [start]
+  while pending.pop() is some(id) {
+    invariant found.has(start)
+    invariant every member in found {
+      pending.has(member) or is_followed(replica.changes, partners, found, member)
+    }
+
+    next = groups.neighbors(replica, id) + (partners.get(id) else [])
+    for at, other in next {
+      invariant found.has(start), every i in 0..at { found.has(next[i]) }
+      invariant every member in found {
+        member == id or pending.has(member) or is_followed(replica.changes, partners, found, member)
+      }
+
+      if found.add(other) { pending.push(other) }
+    }
+  }
+
+  found
 }
 
 // The first reason that applies, and of several denials or claims, the first by id.

@@ -13,7 +13,7 @@ pub type Group { pub readonly members: List<Id> }
 pub fn Group.name(self) -> Id { @members[0] }
 
 // Some claim that hasn't been retracted says that these two are the same person.
-spec fn are_joined(changes: Map<Id, Action>, a: Id, b: Id) -> Bool {
+pub spec fn are_joined(changes: Map<Id, Action>, a: Id, b: Id) -> Bool {
   any id, action in changes {
     action is :same_person(first, second, _)
       and ((first == a and second == b) or (first == b and second == a))

@@ -1,6 +1,6 @@
 part of groups
 
-spec fn has_neighbors(changes: Map<Id, Action>, found: Set<Id>, record: Id) -> Bool {
+pub spec fn has_neighbors(changes: Map<Id, Action>, found: Set<Id>, record: Id) -> Bool {
   every other: Id {
     if are_joined(changes, record, other) { found.has(other) }
   }
@@ -41,7 +41,7 @@ proof fn chain_stays(
 }
 
 // A set that has the neighbors of all its members has every chain that starts in it.
-proof fn no_chain_leaves(changes: Map<Id, Action>, found: Set<Id>, start: Id) {
+pub proof fn no_chain_leaves(changes: Map<Id, Action>, found: Set<Id>, start: Id) {
   require found.has(start), every each in found { has_neighbors(changes, found, each) }
 
   claim every end: Id {
@@ -281,5 +281,62 @@ pub proof fn links_no_others(
     if is_chain(later, chain, from, to) { would_link(earlier, action, from, to) }
   } by {
     new_chain_is_explained(earlier, later, id, action, chain, from, to, chain.records.size - 1)
+  }
+}
+
+// Two members of this registration's later group are joined by a claim, and weren't before.
+pub spec fn has_new_join(earlier: Map<Id, Action>, later: Map<Id, Action>, record: Id) -> Bool {
+  any a: Id {
+    any b: Id {
+      are_linked(later, record, a)
+        and are_linked(later, record, b)
+        and are_joined(later, a, b)
+        and not are_joined(earlier, a, b)
+    }
+  }
+}
+
+proof fn chain_is_old_or_has_new_join(
+  earlier: Map<Id, Action>,
+  later: Map<Id, Action>,
+  chain: Chain,
+  from: Id,
+  to: Id,
+  at: Int,
+) {
+  require is_chain(later, chain, from, to), 0 <= at < chain.records.size
+
+  claim are_linked(later, from, chain.records[at])
+  claim are_linked(earlier, from, chain.records[at]) or has_new_join(earlier, later, from)
+
+  if at == 0 {
+    linked_to_itself(earlier, from)
+    linked_to_itself(later, from)
+  } else {
+    chain_is_old_or_has_new_join(earlier, later, chain, from, to, at - 1)
+    (previous, next) = (chain.records[at - 1], chain.records[at])
+    chain_grows(later, from, previous, next)
+    if are_linked(earlier, from, previous) and are_joined(earlier, previous, next) {
+      chain_grows(earlier, from, previous, next)
+    }
+  }
+}
+
+pub proof fn new_links_cross_a_new_join(
+  earlier: Map<Id, Action>,
+  later: Map<Id, Action>,
+  from: Id,
+  to: Id,
+) {
+  claim if are_linked(later, from, to) {
+    are_linked(earlier, from, to) or has_new_join(earlier, later, from)
+  }
+
+  prove every chain: Chain {
+    if is_chain(later, chain, from, to) {
+      are_linked(earlier, from, to) or has_new_join(earlier, later, from)
+    }
+  } by {
+    chain_is_old_or_has_new_join(earlier, later, chain, from, to, chain.records.size - 1)
   }
 }
