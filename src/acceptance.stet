@@ -119,6 +119,7 @@ pub proof fn never_makes_a_large_group(
     prove every members: Set<Id> {
       if holds_group(later.changes, members, record) { group.members.size <= members.size }
     } by {
+      // A group lists nobody twice, so it's no larger than a set that holds it.
       pigeonhole(group.members, member => member, members.keys())
     }
   }
@@ -214,11 +215,6 @@ fn changes_between_groups(replica: Replica, members: Set<Id>) -> List<Id> {
 
   prove every id: Id {
     if is_between(replica.changes, id, members) { about.has(id) }
-  } by {
-    if replica.changes.get(id) is some(:same_person(first, _, _) | :different_people(first, _, _)) {
-      prove members.keys().has(first)
-      prove replica.changes_about(first).has(id)
-    }
   }
 
   about.filter(id => {

@@ -265,14 +265,7 @@ pub fn names_of(replica: Replica, records: [Id]) -> Map<Id, Id> {
       is_group_of_each_member(replica.changes, group, member)
     }
 
-    for done, member in group.members {
-      invariant every id, name in names { is_name_of(replica.changes, name, id) }
-      invariant every id: Id {
-        if is_listed(found[..at], id) or group.members[..done].has(id) { names.has(id) }
-      }
-
-      names[member] = group.name()
-    }
+    for member in group.members { names[member] = group.name() }
   }
 
   proof links_are_an_equivalence(replica.changes)

@@ -54,10 +54,6 @@ proof fn new_joins_are_steps(earlier: Map<Id, Action>, later: Map<Id, Action>, s
       }
     }
   }
-
-  prove every id: Id {
-    if was_retracted(earlier, id) { was_retracted(later, id) }
-  }
 }
 
 // A group that has grown lies within a harmless set.
@@ -84,7 +80,6 @@ proof fn new_links_are_harmless(
   }
 
   new_joins_are_steps(earlier.changes, later, steps)
-  groups.links_are_an_equivalence(earlier.changes)
   prove if are_linked(later, from, to) and not are_linked(earlier.changes, from, to) {
     any end: Id {
       are_linked(later, from, end) and is_cleared(earlier.changes, pairs, end)

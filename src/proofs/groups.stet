@@ -316,9 +316,6 @@ proof fn chain_is_old_or_has_new_join(
     chain_is_old_or_has_new_join(earlier, later, chain, from, to, at - 1)
     (previous, next) = (chain.records[at - 1], chain.records[at])
     chain_grows(later, from, previous, next)
-    if are_linked(earlier, from, previous) and are_joined(earlier, previous, next) {
-      chain_grows(earlier, from, previous, next)
-    }
   }
 }
 
