@@ -52,6 +52,8 @@ None.
   disputed one, and a denial within one group, which is disputed at once.
 - A review judges each pair of groups by itself. So it may suggest one group for each of two that are
   kept apart. Once staff claim one of those matches, the other is no longer suggested, or allowed.
+- `accept` isn't held back by a retracted denial, nor by a denial or a retracted claim within one
+  group. It writes a set's size as a lookup does, as in `(1,000 registrations)`.
 - A review doesn't compare the details of a registration that hasn't arrived, since no lookup shows
   them. It does list a dispute between such registrations.
 - In a review, a name's characters are counted once case, accents and punctuation are dropped, so ß

@@ -67,7 +67,7 @@ pub fn plan(replica: Replica, pairs: [Suggestion]) -> List<Step> {
 }
 
 // The later changes are the earlier ones, and claims that these steps call for: all of them, or as
-// many as were saved before a crash. Session's accept and Node.submit claim to add no others.
+// many as were saved before a crash. The claims on accept and Node.submit rule out any others.
 spec fn follows(steps: [Step], earlier: Map<Id, Action>, later: Map<Id, Action>) -> Bool {
   (every id, action in earlier { later.get(id) == action }) and every id, action in later {
     earlier.has(id)
