@@ -248,7 +248,7 @@ fn World.check(edit self) {
     @ever_seen.extend(changes.keys())
     for id, action in changes { expect @asked.get(id) == action }
 
-    // Rules 1, 2 and 13.
+    // Rules 1 and 2.
     expect groups.all_groups(node.replica).map(group => group.members) == expected_groups(changes)
 
     // Rule 12.
@@ -295,7 +295,7 @@ test "every rule holds through a long run of faults" (seed: u32, repeat: Percent
   nodes = names.map(name => world.simulation.node(name) else panic("every shelter was restarted"))
   for node in nodes {
     expect Set.of(node.replica.changes.keys()) == world.ever_seen  // Rule 6.
-    expect lookups(node.replica) == lookups(nodes[0].replica)      // Rules 4 and 14.
+    expect lookups(node.replica) == lookups(nodes[0].replica)      // Rule 4.
 
     // Rule 7.
     for _, action in node.replica.changes {

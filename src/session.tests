@@ -143,7 +143,7 @@ test "accept does just what the model does by hand, and a crash loses none that 
       var by_hand = copy session
       disputes = session.dispute_count(shelter)
       answers = session.run_line("{shelter}: accept round {round}")
-      expect answers == by_hand.accept_by_hand(shelter, "round {round}")  // Rule 15.
+      expect answers == by_hand.accept_by_hand(shelter, "round {round}")  // Rule 13.
       for line in ["restart {shelter}", "status"] {
         expect session.run_line(line) == by_hand.run_line(line)
       }
@@ -152,7 +152,7 @@ test "accept does just what the model does by hand, and a crash loses none that 
       expect by_hand.changes_at(shelter) == kept
       expect session.dispute_count(shelter) == disputes  // Rule 12.
 
-      // Rule 16.
+      // Rule 5.
       for answer in answers.filter(line => line.starts_with("{shelter}: claim")) {
         ids = answer.words().filter_map(word => Id.parse(word))
         expect kept.get(ids[0]) == :same_person(ids[1], ids[2], "round {round}")
@@ -255,7 +255,7 @@ test "accept never joins two people whom staff have denied or parted, through an
       [first, second] = action.subjects() else continue
       says_apart = was.is_retracted(id) == (action is :same_person(_, _, _))
       if says_apart and not are_in_one_group(was, first, second) {
-        expect not are_in_one_group(now, first, second)  // Rule 17.
+        expect not are_in_one_group(now, first, second)  // Rules 12 and 14.
       }
     }
   })
@@ -273,7 +273,7 @@ test "accept never makes a group of more than five registrations" (seed: u32) {
   check_each_accept(seed, (before, shelter, _, after) => {
     earlier = groups.all_groups(before.replica_at(shelter)).map(group => group.members)
     for group in groups.all_groups(after.replica_at(shelter)) {
-      if not earlier.has(group.members) { expect group.members.size <= 5 }  // Rule 18.
+      if not earlier.has(group.members) { expect group.members.size <= 5 }  // Rule 15.
     }
   })
 }
