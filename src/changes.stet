@@ -20,8 +20,8 @@ pub type Field = name | born | home | phone | note
 
 pub type Action =
   | register(details: List<(Field, Text)>)
-  | same_person(first: Id, second: Id, reason: Text)
-  | retract(claim_id: Id)  // It may name a denial too.
+  | same_person(first: Id, second: Id, reason: Text)  // A claim.
+  | retract(verdict_id: Id)                           // It names a claim or a denial.
   | correct(Correction)
   | different_people(first: Id, second: Id, reason: Text)  // A denial.
 
@@ -55,7 +55,7 @@ pub fn Action.subjects(self) -> List<Id> {
   match self {
     :register(_) => []
     :same_person(first, second, _) | :different_people(first, second, _) => [first, second]
-    :retract(claim_id) => [claim_id]
+    :retract(verdict_id) => [verdict_id]
     :correct(correction) => [correction.record]
   }
 }

@@ -3,18 +3,9 @@
 import ./changes { Action, Id }
 import ./groups { are_linked }
 import ./replica { Replica, was_retracted }
+import ./verdicts { Verdict }
 
 part proofs/denials
-
-pub data Denial { id: Id, first: Id, second: Id, reason: Text }
-
-// It's a denial that has arrived, just as it was made.
-pub spec fn Denial.is_in(self, changes: Map<Id, Action>) -> Bool {
-  changes.get(@id) is some(:different_people(first, second, reason))
-    and first == @first
-    and second == @second
-    and reason == @reason
-}
 
 pub spec fn names_any(changes: Map<Id, Action>, id: Id, records: [Id]) -> Bool {
   changes.get(id) is some(:different_people(first, second, _))
@@ -42,7 +33,7 @@ pub spec fn are_kept_apart(changes: Map<Id, Action>, one: Id, another: Id) -> Bo
 }
 
 // Every denial that names one of these registrations, retracted or not, in order of their ids.
-pub fn about(replica: Replica, records: [Id]) -> List<Denial> {
+pub fn about(replica: Replica, records: [Id]) -> List<Verdict> {
   claim every denial in result {
     denial.is_in(replica.changes) and names_any(replica.changes, denial.id, records)
   }
@@ -64,14 +55,11 @@ pub fn about(replica: Replica, records: [Id]) -> List<Denial> {
     found.extend(replica.changes_about(record).filter(id => replica.denials.has(id)))
   }
 
-  found.keys().sorted().map(id => {
-    :different_people(first, second, reason) = replica.changes[id] else panic("it's a denial")
-    Denial { id, first, second, reason }
-  })
+  found.keys().sorted().map(id => Verdict.of(id, replica.changes[id]) else panic("it's a denial"))
 }
 
 // The first standing denial, by id, that keeps these two registrations' groups apart.
-pub fn keeping_apart(replica: Replica, one: Id, another: Id) -> Denial? {
+pub fn keeping_apart(replica: Replica, one: Id, another: Id) -> Verdict? {
   claim (result is not none) == are_kept_apart(replica.changes, one, another)
   claim if result is some(denial) {
     denial.is_in(replica.changes)

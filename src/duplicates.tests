@@ -107,9 +107,9 @@ test "shelters that hold the same changes give the same review" (seed: u32) {
 test "claiming a suggested pair never starts a dispute" (seed: u32) {
   var rng = random.new(seed)
   changes = some_changes(edit rng)
-  disputed = evidence.disputes(replica_of(changes)).map(dispute => dispute.0)
+  disputed = evidence.disputes(replica_of(changes)).map(dispute => dispute.denial)
   for pair in likely(replica_of(changes)) {
     joined = replica_of(changes + [same_person("z-1", "{pair.first}", "{pair.second}")])
-    expect evidence.disputes(joined).map(dispute => dispute.0) == disputed
+    expect evidence.disputes(joined).map(dispute => dispute.denial) == disputed
   }
 }

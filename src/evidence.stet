@@ -2,16 +2,26 @@
 // against a denial.
 import graph
 import ./changes { Action, Id }
-import ./denials { Denial }
+import ./denials
 import ./groups { Group }
 import ./replica { Replica, was_retracted }
+import ./verdicts { Verdict }
 
-pub type Status =
+pub type ClaimStatus =
   | only_link  // Retracting it would split the group.
   | backed_up  // Another chain of standing claims connects the same pair.
   | retracted(retractions: List<Id>)
 
-pub data Claim { id: Id, first: Id, second: Id, reason: Text, status: Status }
+pub type DenialStatus =
+  | kept_apart
+  | disputed(chain: List<Id>)  // The claims that lead from its first registration to its second.
+  | retracted(retractions: List<Id>)
+
+pub data Claim { verdict: Verdict, status: ClaimStatus }
+pub data Denial { verdict: Verdict, status: DenialStatus }
+
+// A standing denial, and the claims that lead from its first registration to its second.
+pub data Dispute { denial: Verdict, chain: List<Id> }
 
 // A standing claim, with its two registrations as positions in the group.
 type Edge { ends: (Size, Size), claim_at: Size }
@@ -24,14 +34,14 @@ pub fn claims_about(replica: Replica, group: Group) -> List<Claim> {
   var claims = List<Claim>(), edges = List<Edge>()
   for id in ids {
     :same_person(first, second, reason) = replica.changes[id] else continue
-    var status = Status.only_link
+    var status = ClaimStatus.only_link
     if replica.is_retracted(id) {
       status = :retracted(replica.changes_about(id).sorted())
     } else {
       edges.push(Edge { ends: (position[first], position[second]), claim_at: claims.size })
     }
 
-    claims.push(Claim { id, first, second, reason, status })
+    claims.push(Claim { verdict: Verdict { id, kind: :same, first, second, reason }, status })
   }
 
   for at in claims_on_cycles(group.members.size, edges) { claims[at].status = :backed_up }
@@ -100,26 +110,21 @@ fn spanning_tree(member_count: Size, edges: [Edge]) -> (Map<Size, Size>, List<Br
   (rank, tree)
 }
 
-pub type DenialStatus =
-  | kept_apart
-  | disputed(chain: List<Id>)  // The claims that lead from its first registration to its second.
-  | retracted(retractions: List<Id>)
-
 // Every denial that names a member of the group, in order of their ids.
-pub fn denials_about(replica: Replica, group: Group) -> List<(Denial, DenialStatus)> {
+pub fn denials_about(replica: Replica, group: Group) -> List<Denial> {
   // It lists every one of them, and no other.
   claim every id: Id {
     denials.names_any(replica.changes, id, group.members)
-      == any listed in result { listed.0.id == id }
+      == any listed in result { listed.verdict.id == id }
   }
 
   claim every listed in result {
-    listed.0.is_in(replica.changes)
-      and (listed.1 is :retracted(_)) == was_retracted(replica.changes, listed.0.id)
-      and (listed.1 is :disputed(_))
-        == (not was_retracted(replica.changes, listed.0.id)
-          and group.members.has(listed.0.first)
-          and group.members.has(listed.0.second))
+    listed.verdict.is_in(replica.changes)
+      and (listed.status is :retracted(_)) == was_retracted(replica.changes, listed.verdict.id)
+      and (listed.status is :disputed(_))
+        == (not was_retracted(replica.changes, listed.verdict.id)
+          and group.members.has(listed.verdict.first)
+          and group.members.has(listed.verdict.second))
   }
 
   about = denials.about(replica, group.members)
@@ -135,28 +140,28 @@ pub fn denials_about(replica: Replica, group: Group) -> List<(Denial, DenialStat
       :kept_apart
     }
 
-    (denial, status)
+    Denial { verdict: denial, status }
   })
 }
 
 // Every denial that's disputed, in order of their ids.
-pub fn disputes(replica: Replica) -> List<(Denial, DenialStatus)> {
+pub fn disputes(replica: Replica) -> List<Dispute> {
   claim every listed in result { is_dispute(replica.changes, listed) }
   claim every id: Id {
     if denials.is_disputed(replica.changes, id) {
-      any listed in result { listed.0.id == id }
+      any listed in result { listed.denial.id == id }
     }
   }
 
   named = replica.denials.keys().flat_map(id => replica.changes[id].subjects())
   touched = groups.groups_of(replica, named)
-  var found = List<(Denial, DenialStatus)>()
+  var found = List<Dispute>()
   for at, group in touched {
     invariant every listed in found { is_dispute(replica.changes, listed) }
     invariant every id: Id {
       if denials.is_disputed(replica.changes, id)
           and any i in 0..at { denials.names_any(replica.changes, id, touched[i].members) } {
-        any listed in found { listed.0.id == id }
+        any listed in found { listed.denial.id == id }
       }
     }
 
@@ -169,26 +174,29 @@ pub fn disputes(replica: Replica) -> List<(Denial, DenialStatus)> {
     prove replica.denials.keys().has(id)
   }
 
-  found.sort_with((a, b) => a.0.id < b.0.id)
+  found.sort_with((a, b) => a.denial.id < b.denial.id)
   found
 }
 
-spec fn is_dispute(changes: Map<Id, Action>, listed: (Denial, DenialStatus)) -> Bool {
-  listed.0.is_in(changes) and denials.is_disputed(changes, listed.0.id) and listed.1 is :disputed(_)
+spec fn is_dispute(changes: Map<Id, Action>, listed: Dispute) -> Bool {
+  listed.denial.is_in(changes) and denials.is_disputed(changes, listed.denial.id)
 }
 
-fn disputes_in(replica: Replica, group: Group) -> List<(Denial, DenialStatus)> {
+fn disputes_in(replica: Replica, group: Group) -> List<Dispute> {
   proved require any record: Id { groups.is_group_of(replica.changes, group, record) }
   claim every listed in result { is_dispute(replica.changes, listed) }
   claim every id: Id {
     if denials.is_disputed(replica.changes, id)
         and denials.names_any(replica.changes, id, group.members) {
-      any listed in result { listed.0.id == id }
+      any listed in result { listed.denial.id == id }
     }
   }
 
   proof groups.links_are_an_equivalence(replica.changes)
-  denials_about(replica, group).filter(((_, status)) => status is :disputed(_))
+  denials_about(replica, group).filter_map(listed => {
+    :disputed(chain) = listed.status else return none
+    Dispute { denial: listed.verdict, chain }
+  })
 }
 
 // A group's standing claims. Members go by their positions, and claims are in order of their ids.
@@ -198,11 +206,15 @@ fn Links.of(replica: Replica, group: Group) -> Links {
   position = positions_in(group)
   standing = claims_about(replica, group).filter(made => made.status is not :retracted(_))
   edges = List.filled_by(standing.size, at => Edge {
-    ends: (position[standing[at].first], position[standing[at].second]),
+    ends: (position[standing[at].verdict.first], position[standing[at].verdict.second]),
     claim_at: at,
   })
 
-  Links { position, claims: standing.map(made => made.id), exits: exits_of(position.size, edges) }
+  Links {
+    position,
+    claims: standing.map(made => made.verdict.id),
+    exits: exits_of(position.size, edges),
+  }
 }
 
 // The search is breadth first, and tries each member's claims in order. So of the shortest chains,

@@ -16,7 +16,7 @@ test "a group's claims are listed with their standing, and another group's aren'
     retraction("b-2", "a-3"),
   ])
   claims = claims_about(replica, group_of(replica, id("r-1")))
-  expect claims.map(each => "{each.id}") == ["a-1", "a-2", "a-3", "b-1"]
+  expect claims.map(each => "{each.verdict.id}") == ["a-1", "a-2", "a-3", "b-1"]
   expect claims.map(each => each.status)
     == [:backed_up, :only_link, :retracted([id("b-2"), id("c-1")]), :backed_up]
 }
@@ -36,8 +36,8 @@ test "a claim is called the only link exactly when retracting it splits the grou
   expect claims.size
     == pairs.count(pair => [pair.0, pair.1].any(end => group.members.has(id("r-{end}"))))
   for made in claims {
-    expect (made.status is :retracted(_)) == pairs[made.id.serial - 1].2
-    afterward = group_of(replica_of(changes + [retraction("z-1", "{made.id}")]), id("r-1"))
+    expect (made.status is :retracted(_)) == pairs[made.verdict.id.serial - 1].2
+    afterward = group_of(replica_of(changes + [retraction("z-1", "{made.verdict.id}")]), id("r-1"))
     expect (made.status is :only_link) == (afterward.members != group.members)
   }
 }
@@ -80,7 +80,8 @@ test "a dispute lists the shortest chain, and of those the lowest" (seed: u32) {
   replica = replica_of(changes)
   denied = denials_about(replica, group_of(replica, id("r-1")))
   expect denied.size == 14
-  for (made, status) in denied {
+  for listed in denied {
+    Denial { verdict: made, status } = listed
     best = all_chains(standing, made.first, made.second).map(chain => (chain.size, chain)).min()
     expect status == if best is some((_, chain)) { :disputed(chain) } else { :kept_apart }
   }

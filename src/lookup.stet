@@ -1,13 +1,13 @@
 // What staff see. It depends only on the changes that a shelter holds, and not on their order.
 import printf
 import ./changes { Field, Id }
-import ./denials { Denial }
 import ./details
 import ./duplicates { Suggestion }
-import ./evidence { Claim, DenialStatus }
+import ./evidence { Claim, Denial, Dispute }
 import ./groups { Group }
 import ./matching { Query }
 import ./replica { Replica }
+import ./verdicts { Verdict }
 
 // One line for each group.
 pub fn list_groups(replica: Replica) -> List<Text> {
@@ -42,7 +42,7 @@ pub fn find(replica: Replica, query: Str) -> List<Text> {
 
 // What staff should look into: the denials that are disputed, and then the likely duplicates.
 pub fn review(replica: Replica) -> List<Text> {
-  lines = evidence.disputes(replica).map(((denial, status)) => describe_denial(denial, status))
+  lines = evidence.disputes(replica).map(dispute => describe_dispute(dispute))
     + duplicates.likely(replica).map(pair => describe_suggestion(replica, pair))
   if lines.is_empty() { ["nothing to review"] } else { lines }
 }
@@ -72,7 +72,7 @@ fn describe_group(replica: Replica, group: Group) -> List<Text> {
 
   denied = evidence.denials_about(replica, group)
   if not denied.is_empty() { lines.push("  different people:") }
-  for (denial, status) in denied { lines.push("    {describe_denial(denial, status)}") }
+  for denial in denied { lines.push("    {describe_denial(denial)}") }
 
   lines
 }
@@ -103,17 +103,27 @@ fn describe_claim(made: Claim) -> Text {
     :retracted(retractions) => describe_retractions(retractions)
   }
 
-  "{made.id}: {made.first} = {made.second}{describe_reason(made.reason)} ({status})"
+  describe_verdict(made.verdict, status)
 }
 
-fn describe_denial(denial: Denial, status: DenialStatus) -> Text {
-  ending = match status {
+fn describe_denial(denial: Denial) -> Text {
+  status = match denial.status {
     :kept_apart => "kept apart"
-    :disputed(chain) => "disputed: linked by {chain.map(id => "{id}").join(", ")}"
+    :disputed(chain) => describe_chain(chain)
     :retracted(retractions) => describe_retractions(retractions)
   }
 
-  "{denial.id}: {denial.first} != {denial.second}{describe_reason(denial.reason)} ({ending})"
+  describe_verdict(denial.verdict, status)
+}
+
+fn describe_dispute(dispute: Dispute) -> Text {
+  describe_verdict(dispute.denial, describe_chain(dispute.chain))
+}
+
+fn describe_verdict(verdict: Verdict, status: Str) -> Text {
+  sign = if verdict.kind == :same { "=" } else { "!=" }
+  reason = if verdict.reason.is_empty() { "" } else { " {quoted(verdict.reason)}" }
+  "{verdict.id}: {verdict.first} {sign} {verdict.second}{reason} ({status})"
 }
 
 fn describe_suggestion(replica: Replica, pair: Suggestion) -> Text {
@@ -122,8 +132,8 @@ fn describe_suggestion(replica: Replica, pair: Suggestion) -> Text {
   "maybe {pair.first} {first} = {pair.second} {second} ({agreeing})"
 }
 
-fn describe_reason(reason: Str) -> Text {
-  if reason.is_empty() { "" } else { " {quoted(reason)}" }
+fn describe_chain(chain: [Id]) -> Text {
+  "disputed: linked by {chain.map(id => "{id}").join(", ")}"
 }
 
 fn describe_retractions(retractions: [Id]) -> Text {

@@ -2,7 +2,6 @@
 // nodes. The rules' numbers are those in NOTES.md.
 import random
 import ./changes { Action, Correction, Field, Id, ShelterName }
-import ./denials { Denial }
 import ./details
 import ./disk { Percent }
 import ./evidence
@@ -14,6 +13,7 @@ import ./node { Refusal, Request }
 import ./replica { Replica }
 import ./shelter { ShelterIsDown }
 import ./simulation { Simulation }
+import ./verdicts { Verdict }
 
 const names: List<ShelterName> = ["a", "b", "c", "d"]
 const fields: List<Field> = [:name, :phone]
@@ -114,7 +114,7 @@ fn expected_outcome(
       for id in standing {
         :same_person(a, b, _) = changes[id] else continue
         if id.shelter == name and Set.of([a, b]) == Set.of([first, second]) {
-          return :refused(:already_claimed(id))
+          return :refused(:repeated_verdict(id))
         }
       }
 
@@ -124,7 +124,8 @@ fn expected_outcome(
         :different_people(a, b, why) = changes[id] else continue
         if joined.size == 2
             and Set.of(all.filter(group => group.has(a) or group.has(b))) == joined {
-          return :refused(:kept_apart(Denial { id, first: a, second: b, reason: why }))
+          denial = Verdict { id, kind: :different, first: a, second: b, reason: why }
+          return :refused(:kept_apart(denial))
         }
       }
 
@@ -134,7 +135,7 @@ fn expected_outcome(
       for id in standing {
         :different_people(a, b, _) = changes[id] else continue
         if id.shelter == name and Set.of([a, b]) == Set.of([first, second]) {
-          return :refused(:already_claimed(id))
+          return :refused(:repeated_verdict(id))
         }
       }
 
@@ -142,7 +143,7 @@ fn expected_outcome(
     }
     :retract(id)
       if changes.get(id) is not some(:same_person(_, _, _) | :different_people(_, _, _)) =>
-        :refused(:unknown_claim(id))
+        :refused(:unknown_verdict(id))
     :retract(id) if not standing.has(id) => :refused(:already_retracted(id))
     :retract(id) => :made(:retract(id))
     :correct(record, field, value) => {
@@ -252,7 +253,7 @@ fn World.check(edit self) {
     expect groups.all_groups(node.replica).map(group => group.members) == expected_groups(changes)
 
     // Rule 12.
-    expect evidence.disputes(node.replica).map(dispute => dispute.0.id)
+    expect evidence.disputes(node.replica).map(dispute => dispute.denial.id)
       == expected_disputes(changes)
 
     // Rules 7 and 8.

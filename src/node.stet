@@ -4,12 +4,13 @@
 // the peer answers with changes that it lacks, whoever made them. No message is acknowledged, and
 // nothing is remembered about peers, so a message can safely be lost, late or repeated.
 import ./changes { Action, Change, Correction, Field, Id, ShelterName }
-import ./denials { Denial }
+import ./denials
 import ./details
 import ./groups
 import ./journal { PowerCut }
 import ./replica { Replica, was_retracted }
 import ./summary { Summary }
+import ./verdicts { Kind, Verdict }
 
 pub const ticks_between_summaries = 5
 const changes_per_message = 500
@@ -29,16 +30,16 @@ pub type Request =
   | register(details: List<(Field, Text)>)
   | same_person(first: Id, second: Id, reason: Text)
   | different_people(first: Id, second: Id, reason: Text)
-  | retract(claim_id: Id)
+  | retract(verdict_id: Id)
   | correct(record: Id, field: Field, value: Text)
 
 pub type Refusal =
   | no_details
   | unknown_registration(Id)
   | same_registration
-  | already_claimed(Id)
-  | kept_apart(Denial)
-  | unknown_claim(Id)
+  | repeated_verdict(Id)
+  | kept_apart(denial: Verdict)
+  | unknown_verdict(Id)
   | already_retracted(Id)
 
 // All of this is lost in a crash. After a PowerCut, drop it and start another.
@@ -60,19 +61,16 @@ pub type Node {
       and every id, action in old @replica.changes { @replica.changes.get(id) == action }
   }
 
-// What staff can say about a pair of registrations.
-type Verdict = same | different
-
 // This shelter has said that about the pair, in either order, and it hasn't been retracted.
 spec fn is_own_verdict(
   changes: Map<Id, Action>,
   name: Str,
   id: Id,
-  verdict: Verdict,
+  kind: Kind,
   one: Id,
   another: Id,
 ) -> Bool {
-  id.shelter == name and not was_retracted(changes, id) and match (verdict, changes.get(id)) {
+  id.shelter == name and not was_retracted(changes, id) and match (kind, changes.get(id)) {
     (:same, some(:same_person(first, second, _)))
       | (:different, some(:different_people(first, second, _))) =>
         (first == one and second == another) or (first == another and second == one)
@@ -83,14 +81,14 @@ spec fn is_own_verdict(
 spec fn is_new_verdict(
   changes: Map<Id, Action>,
   name: Str,
-  verdict: Verdict,
+  kind: Kind,
   first: Id,
   second: Id,
 ) -> Bool {
   changes.get(first) is some(:register(_))
     and changes.get(second) is some(:register(_))
     and first != second
-    and not any id: Id { is_own_verdict(changes, name, id, verdict, first, second) }
+    and not any id: Id { is_own_verdict(changes, name, id, kind, first, second) }
 }
 
 // The requests that a shelter which holds these changes has to accept. NOTES.md lists the others.
@@ -334,14 +332,11 @@ fn Node.action_for(self, request: Request) -> Action {
       @check_verdict(:different, first, second)
       :different_people(first, second, reason)
     }
-    :retract(claim_id) => {
-      if @replica.changes.get(claim_id)
-          is not some(:same_person(_, _, _) | :different_people(_, _, _)) {
-        fail Refusal.unknown_claim(claim_id)
-      }
-
-      if @replica.is_retracted(claim_id) { fail Refusal.already_retracted(claim_id) }
-      :retract(claim_id)
+    :retract(verdict_id) => {
+      action = @replica.changes.get(verdict_id) else fail Refusal.unknown_verdict(verdict_id)
+      if verdicts.kind_of(action) is none { fail Refusal.unknown_verdict(verdict_id) }
+      if @replica.is_retracted(verdict_id) { fail Refusal.already_retracted(verdict_id) }
+      :retract(verdict_id)
     }
     :correct(record, field, value) => {
       @check_registered(record)
@@ -355,25 +350,25 @@ fn Node.check_registered(self, record: Id) {
   if not @replica.has_registration(record) { fail Refusal.unknown_registration(record) }
 }
 
-fn Node.check_verdict(self, verdict: Verdict, first: Id, second: Id) {
-  claim succeeds == is_new_verdict(@replica.changes, @name, verdict, first, second)
+fn Node.check_verdict(self, kind: Kind, first: Id, second: Id) {
+  claim succeeds == is_new_verdict(@replica.changes, @name, kind, first, second)
 
   @check_registered(first)
   @check_registered(second)
   if first == second { fail Refusal.same_registration }
-  if @own_verdict(verdict, first, second) is some(id) { fail Refusal.already_claimed(id) }
+  if @own_verdict(kind, first, second) is some(id) { fail Refusal.repeated_verdict(id) }
 }
 
 // This shelter's standing claim, or denial, about a pair. A second would outlast a retraction of
 // the first, to the surprise of staff who had only asked again after a crash.
-fn Node.own_verdict(self, verdict: Verdict, first: Id, second: Id) -> Id? {
+fn Node.own_verdict(self, kind: Kind, first: Id, second: Id) -> Id? {
   proved require first != second
   claim if result is some(id) {
-    is_own_verdict(@replica.changes, @name, id, verdict, first, second)
+    is_own_verdict(@replica.changes, @name, id, kind, first, second)
   }
 
   claim every id: Id {
-    if is_own_verdict(@replica.changes, @name, id, verdict, first, second) { result is not none }
+    if is_own_verdict(@replica.changes, @name, id, kind, first, second) { result is not none }
   }
 
   // It's about both, and one of them may have thousands of denials.
@@ -381,16 +376,8 @@ fn Node.own_verdict(self, verdict: Verdict, first: Id, second: Id) -> Id? {
   (one, another) = if is_shorter { (first, second) } else { (second, first) }
   @replica.changes_about(one).first_where(id => {
     id.shelter == @name
-      and verdict_of(@replica.changes[id]) == verdict
+      and verdicts.kind_of(@replica.changes[id]) == kind
       and @replica.changes[id].subjects().has(another)
       and not @replica.is_retracted(id)
   })
-}
-
-fn verdict_of(action: Action) -> Verdict? {
-  match action {
-    :same_person(_, _, _) => :same
-    :different_people(_, _, _) => :different
-    :register(_) | :retract(_) | :correct(_) => none
-  }
 }

@@ -48,8 +48,8 @@ test "requests that make no sense here are refused, and change nothing" {
   expect node.submit(same_person("north-1", "south-1")) fails :unknown_registration(_)
   expect node.submit(same_person("north-3", "north-1")) fails :unknown_registration(_)
   expect node.submit(same_person("north-1", "north-1")) fails :same_registration
-  expect node.submit(same_person("north-2", "north-1")) fails :already_claimed(_)
-  expect node.submit(:retract(id(each("north-1", "south-1")))) fails :unknown_claim(_)
+  expect node.submit(same_person("north-2", "north-1")) fails :repeated_verdict(_)
+  expect node.submit(:retract(id(each("north-1", "south-1")))) fails :unknown_verdict(_)
   expect node.submit(:correct(id("north-3"), :name, "Bo")) fails :unknown_registration(_)
   expect node.replica.changes.size == 3 and Storage.contents() == saved
 }
@@ -80,7 +80,7 @@ test "a shelter can make its own claim about a pair that another has claimed, an
   own = node.submit(each(same_person("north-1", "north-2"), same_person("north-2", "north-1")))
   node.receive("north", :changes([samples.retraction("north-4", "north-3")]))
   expect node.replica.is_retracted(id("north-3")) and not node.replica.is_retracted(own)
-  expect node.submit(same_person("north-1", "north-2")) fails :already_claimed(own)
+  expect node.submit(same_person("north-1", "north-2")) fails :repeated_verdict(own)
 }
 
 test "a shelter can retract another's claim" {

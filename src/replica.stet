@@ -28,13 +28,13 @@ pub spec fn is_about(action: Action, subject: Id) -> Bool {
     :register(_) => false
     :same_person(first, second, _) | :different_people(first, second, _) =>
       subject == first or subject == second
-    :retract(claim_id) => subject == claim_id
+    :retract(verdict_id) => subject == verdict_id
     :correct(correction) => subject == correction.record
   }
 }
 
-pub spec fn was_retracted(changes: Map<Id, Action>, claim_id: Id) -> Bool {
-  any _, action in changes { action is :retract(target) and target == claim_id }
+pub spec fn was_retracted(changes: Map<Id, Action>, verdict_id: Id) -> Bool {
+  any _, action in changes { action is :retract(target) and target == verdict_id }
 }
 
 pub fn Replica.new() -> Replica {
@@ -50,12 +50,12 @@ pub fn Replica.add(edit self, change: Change) {
     other == change.id or @changes.get(other) == (old @changes).get(other)
   }
 
-  // A retracted claim never comes back, whatever arrives.
+  // A retracted verdict never comes back, whatever arrives.
   claim every id: Id {
     if was_retracted(old @changes, id) { was_retracted(@changes, id) }
   }
 
-  // A claim is only retracted by a change that names it, so any other about the same pair survives.
+  // A verdict is only retracted by a change that names it, so others about the same pair survive.
   claim every id: Id {
     if was_retracted(@changes, id) {
       was_retracted(old @changes, id) or change.action == :retract(id)
@@ -100,10 +100,10 @@ pub fn Replica.changes_about(self, subject: Id) -> [Id] {
   if @by_subject.get(subject) is some(ids) { ids } else { [] }
 }
 
-pub fn Replica.is_retracted(self, claim_id: Id) -> Bool {
-  claim result == was_retracted(@changes, claim_id)
+pub fn Replica.is_retracted(self, verdict_id: Id) -> Bool {
+  claim result == was_retracted(@changes, verdict_id)
 
-  @changes_about(claim_id).any(id => @changes[id] is :retract(target) and target == claim_id)
+  @changes_about(verdict_id).any(id => @changes[id] is :retract(target) and target == verdict_id)
 }
 
 pub fn Replica.has_registration(self, record: Id) -> Bool {

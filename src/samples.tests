@@ -16,8 +16,8 @@ pub fn denial(own_id: Str, first: Str, second: Str) -> Change {
   Change { id: id(own_id), action: :different_people(id(first), id(second), "") }
 }
 
-pub fn retraction(own_id: Str, claim_id: Str) -> Change {
-  Change { id: id(own_id), action: :retract(id(claim_id)) }
+pub fn retraction(own_id: Str, verdict_id: Str) -> Change {
+  Change { id: id(own_id), action: :retract(id(verdict_id)) }
 }
 
 pub fn correction(own_id: Str, record: Str, field: Field, value: Str, replaces: [Str]) -> Change {

@@ -109,7 +109,7 @@ fn parse_staff_command(words: [Text]) -> StaffCommand {
       :submit(:same_person(parse_id(first), parse_id(second), words[3..].join(" ")))
     ["deny", first, second, ..] =>
       :submit(:different_people(parse_id(first), parse_id(second), words[3..].join(" ")))
-    ["retract", claim_id] => :submit(:retract(parse_id(claim_id)))
+    ["retract", verdict_id] => :submit(:retract(parse_id(verdict_id)))
     ["find", _, ..] => :find(unicode.trim(words[1..].join(" ")))
     ["groups"] => :groups
     ["review"] => :review

@@ -159,10 +159,10 @@ fn describe_change(replica: Replica, request: Request, id: Id) -> Text {
     :same_person(first, second, _) => "claim {id} says {first} = {second}"
     :different_people(first, second, _) => denial_says(id, first, second)
     :correct(record, field, _) => "{id} corrects the {field.name} of {record}"
-    :retract(claim_id) => {
+    :retract(verdict_id) => {
       // Retracting a denial changes no group, so there's no more to say.
       :same_person(first, second, _) =
-        replica.changes[claim_id] else return "{id} retracts {claim_id}"
+        replica.changes[verdict_id] else return "{id} retracts {verdict_id}"
       is_whole = groups.group_of(replica, first).members.has(second)
       outcome = if is_whole {
         "are still linked by other claims"
@@ -170,7 +170,7 @@ fn describe_change(replica: Replica, request: Request, id: Id) -> Text {
         "are now in separate groups"
       }
 
-      "{id} retracts {claim_id}; {first} and {second} {outcome}"
+      "{id} retracts {verdict_id}; {first} and {second} {outcome}"
     }
   }
 }
@@ -182,9 +182,9 @@ fn describe_refusal(refusal: Refusal) -> Text {
     :no_details => "a registration needs at least one detail"
     :unknown_registration(id) => "this shelter has no registration {id}"
     :same_registration => "a claim needs two different registrations"
-    :already_claimed(id) => "this shelter already claims that, in {id}"
+    :repeated_verdict(id) => "this shelter already claims that, in {id}"
     :kept_apart(denial) => denial_says(denial.id, denial.first, denial.second)
-    :unknown_claim(id) => "this shelter has no claim {id}"
+    :unknown_verdict(id) => "this shelter has no claim {id}"
     :already_retracted(id) => "{id} is already retracted"
   }
 }
