@@ -1,4 +1,5 @@
-// These tests run the real main on a simulated machine.
+// These tests run the real main on a simulated machine. Those that only give it commands and read
+// its answers are in transcripts/, by subject.
 import server/scenarios { CommandResult, run_command, start_command }
 
 const flood: [u8] = embed "../examples/flood.txt"
@@ -10,53 +11,28 @@ fn with_tool(scene: fn()) {
 
 fn run_lines(lines: [Str]) -> CommandResult { run_command("run", input: lines.join("\n")) }
 
+const answer_mark = "=> "
+
+// A transcript is a script in which each command is followed by all its answers, marked with =>.
+pub fn expect_transcript(transcript: Str) {
+  lines = transcript.lines()
+  commands = lines.filter(line => not line.starts_with(answer_mark))
+
+  // What main prints doesn't show which command gave each answer, so a session checks that.
+  var session = Session.new(1), played = List<Text>()
+  for command in commands {
+    played.push(command)
+    for answer in session.run_line(command) { played.push("{answer_mark}{answer}") }
+  }
+
+  expect played.join("\n") == transcript
+  stdout = lines.filter_map(line => "{try line.strip_prefix(answer_mark)}\n").join("")
+  with_tool(() => { expect run_lines(commands) == CommandResult { stdout } })
+}
+
 test "the example prints what's kept beside it" with scenarios {
   with_tool(() => {
     expect run_command("run flood.txt") == CommandResult { stdout: flood_output.utf8_lossy() }
-  })
-}
-
-test "refusals and outages are answers, and the script goes on" with scenarios {
-  with_tool(() => {
-    result = run_lines([
-      "shelters a b",
-      "a: register",
-      "a: register name=Ana",
-      "a: register name=Anna",
-      "a: claim a-1 a-1",
-      "a: claim a-1 a-2",
-      "a: claim a-2 a-1",
-      "b: claim a-1 a-2",
-      "b: retract a-3",
-      "a: retract a-3",
-      "a: retract a-3",
-      "status",
-      "crash a saving",
-      "a: register name=Bo",
-      "a: groups",
-      "restart a",
-      "a: find bo",
-    ])
-    expect result.exit_code == 0 and result.stderr == ""
-    expect result.stdout.lines() == [
-      "a: refused: a registration needs at least one detail",
-      "a: registered a-1",
-      "a: registered a-2",
-      "a: refused: a claim needs two different registrations",
-      "a: claim a-3 says a-1 = a-2",
-      "a: refused: this shelter already claims that, in a-3",
-      "b: refused: this shelter has no registration a-1",
-      "b: refused: this shelter has no claim a-3",
-      "a: a-4 retracts a-3; a-1 and a-2 are now in separate groups",
-      "a: refused: a-3 is already retracted",
-      "tick 0: 4 sent, 0 repeated, 0 lost, 0 arrived, 0 crashes",
-      "a: 4 changes, 2 groups",
-      "b: 0 changes, 0 groups",
-      "the running shelters show different groups",
-      "a: crashed while saving, so the change may or may not have been kept",
-      "a: no answer: the shelter is down",
-      `a: nobody matches "bo"`,
-    ]
   })
 }
 
@@ -95,77 +71,6 @@ test "a denial is spread, refused and retracted as a claim is, and changes no gr
       "b: b-2 retracts a-4",
       "b: refused: a-4 is already retracted",
       "a: denial a-5 says a-1 != a-2",
-    ]
-  })
-}
-
-test "a value that was corrected twice isn't in conflict if the first correction is lost"
-    with scenarios {
-  with_tool(() => {
-    result = run_lines([
-      "shelters a b",
-      "a: register name=Ana",
-      "a: correct a-1 phone=111",
-      "settle",
-      "partition a",
-      "a: correct a-1 phone=222",
-      "heal",
-      "a: correct a-1 phone=333",
-      "crash a",
-      "wait 100",
-      "b: find ana",
-    ])
-    expect result.stdout.lines().last() == `b:   a-1: name "Ana", phone "333"`
-  })
-}
-
-test "an apostrophe or a # that staff type is kept" with scenarios {
-  with_tool(() => {
-    result = run_lines([
-      "shelters n  # One shelter's enough.",
-      "# n: register name=Nobody",
-      "n: register name=O'Brien home=St.John's",
-      `n: register name="Pat O'Brien" note=#4412`,
-      "n: register name=D'Arcy",
-      "n: claim n-1 n-2 both in bed #12",
-      `n: claim n-2 n-3 her sister's word and "her mother's"`,
-      "n: find n-1",
-    ])
-    expect result.exit_code == 0 and result.stderr == ""
-    expect result.stdout.lines() == [
-      "n: registered n-1",
-      "n: registered n-2",
-      "n: registered n-3",
-      "n: claim n-4 says n-1 = n-2",
-      "n: claim n-5 says n-2 = n-3",
-      "n: group n-1, 3 registrations",
-      `n:   n-1: name "O'Brien", home "St.John's"`,
-      `n:   n-2: name "Pat O'Brien", note "#4412"`,
-      `n:   n-3: name "D'Arcy"`,
-      "n:   held together by:",
-      `n:     n-4: n-1 = n-2 "both in bed #12" (the only link)`,
-      `n:     n-5: n-2 = n-3 "her sister's word and her mother's" (the only link)`,
-    ]
-  })
-}
-
-test "a backslash is kept, unless it escapes a double quote or a backslash" with scenarios {
-  with_tool(() => {
-    result = run_lines([
-      "shelters n",
-      `n: register name="Ana \"Nita\" Silva" born=1980\ home=C\\D phone="1\2" note=A\B`,
-      "n: find n-1",
-      `n: correct n-1 note=5'4\"`,
-      "n: find n-1",
-    ])
-    expect result.exit_code == 0 and result.stderr == ""
-    expect result.stdout.lines() == [
-      "n: registered n-1",
-      "n: group n-1, 1 registration",
-      `n:   n-1: name "Ana \"Nita\" Silva", born "1980\\", home "C\\D", phone "1\\2", note "A\\B"`,
-      "n: n-2 corrects the note of n-1",
-      "n: group n-1, 1 registration",
-      `n:   n-1: name "Ana \"Nita\" Silva", born "1980\\", home "C\\D", phone "1\\2", note "5'4\""`,
     ]
   })
 }
