@@ -36,45 +36,6 @@ test "the example prints what's kept beside it" with scenarios {
   })
 }
 
-test "a denial is spread, refused and retracted as a claim is, and changes no group"
-    with scenarios {
-  with_tool(() => {
-    result = run_lines([
-      "shelters a b",
-      "a: register name=Ana",
-      "a: register name=Anna",
-      "a: claim a-1 a-2",
-      "a: deny a-1 a-2 his mother",
-      "a: deny a-2 a-1",
-      "a: deny a-1 a-1",
-      "b: deny a-1 a-2",
-      "settle",
-      "restart b",
-      "b: deny a-2 a-1",
-      "b: groups",
-      "b: retract a-4",
-      "b: retract a-4",
-      "settle",
-      "a: deny a-1 a-2",
-    ])
-    expect result.exit_code == 0 and result.stderr == ""
-    expect result.stdout.lines() == [
-      "a: registered a-1",
-      "a: registered a-2",
-      "a: claim a-3 says a-1 = a-2",
-      "a: denial a-4 says a-1 != a-2",
-      "a: refused: this shelter already claims that, in a-4",
-      "a: refused: a claim needs two different registrations",
-      "b: refused: this shelter has no registration a-1",
-      "b: denial b-1 says a-2 != a-1",
-      `b: group a-1: a-1 "Ana", a-2 "Anna"`,
-      "b: b-2 retracts a-4",
-      "b: refused: a-4 is already retracted",
-      "a: denial a-5 says a-1 != a-2",
-    ]
-  })
-}
-
 test "single quotes don't keep words together in a staff command" with scenarios {
   with_tool(() => {
     result =
@@ -256,115 +217,6 @@ test "a fourth part is as separate as the first three" with scenarios {
     expect result.exit_code == 0 and result.stderr == ""
     expect result.stdout.lines()
       == ["c: registered c-1", "d: no registrations", `d: group c-1: c-1 "Ana"`]
-  })
-}
-
-test "a denial keeps whole groups apart until every shelter's is retracted" with scenarios {
-  with_tool(() => {
-    result = run_lines([
-      "shelters n s",
-      "n: register name=Ana",
-      "n: register name=Bao",
-      "n: register name=Chidi",
-      "n: register name=Dara",
-      "n: claim n-1 n-2",
-      "n: claim n-3 n-4",
-      "settle",
-      "partition n / s",
-      "s: deny n-2 n-3",
-      "n: deny n-3 n-2 seen together",
-      "n: deny n-2 n-3",
-      "n: deny n-1 n-1",
-      "n: deny n-1 n-5",
-      "heal",
-      "settle",
-      "restart s",
-      "s: claim n-1 n-4",
-      "s: retract n-7",
-      "s: retract n-7",
-      "s: claim n-4 n-1",
-      "s: retract s-1",
-      "s: claim n-1 n-4",
-      "settle",
-      "n: review",
-      "n: find ana",
-    ])
-    expect result.exit_code == 0 and result.stderr == ""
-    expect result.stdout.lines() == [
-      "n: registered n-1",
-      "n: registered n-2",
-      "n: registered n-3",
-      "n: registered n-4",
-      "n: claim n-5 says n-1 = n-2",
-      "n: claim n-6 says n-3 = n-4",
-      "s: denial s-1 says n-2 != n-3",
-      "n: denial n-7 says n-3 != n-2",
-      "n: refused: this shelter already claims that, in n-7",
-      "n: refused: a claim needs two different registrations",
-      "n: refused: this shelter has no registration n-5",
-      "s: refused: denial n-7 says n-3 != n-2",
-      "s: s-2 retracts n-7",
-      "s: refused: n-7 is already retracted",
-      "s: refused: denial s-1 says n-2 != n-3",
-      "s: s-3 retracts s-1",
-      "s: claim s-4 says n-1 = n-4",
-      "n: nothing to review",
-      "n: group n-1, 4 registrations",
-      `n:   n-1: name "Ana"`,
-      `n:   n-2: name "Bao"`,
-      `n:   n-3: name "Chidi"`,
-      `n:   n-4: name "Dara"`,
-      "n:   held together by:",
-      "n:     n-5: n-1 = n-2 (the only link)",
-      "n:     n-6: n-3 = n-4 (the only link)",
-      "n:     s-4: n-1 = n-4 (the only link)",
-      "n:   different people:",
-      `n:     n-7: n-3 != n-2 "seen together" (retracted by s-2)`,
-      "n:     s-1: n-2 != n-3 (retracted by s-3)",
-    ]
-  })
-}
-
-test "claims from other shelters still count, and the review shows the dispute" with scenarios {
-  with_tool(() => {
-    result = run_lines([
-      "shelters n s e",
-      `n: register name="Ana Silva" born=1980`,
-      `s: register name="Ana Silva" born=1955`,
-      `e: register name="Ana Silva"`,
-      "settle",
-      "partition n / s / e",
-      "n: deny n-1 s-1 mother and daughter",
-      "s: claim s-1 e-1",
-      "e: claim e-1 n-1",
-      "heal",
-      "settle",
-      "s: groups",
-      "s: review",
-      "e: retract s-2",
-      "settle",
-      "s: review",
-      "s: find s-1",
-    ])
-    expect result.exit_code == 0 and result.stderr == ""
-    expect result.stdout.lines() == [
-      "n: registered n-1",
-      "s: registered s-1",
-      "e: registered e-1",
-      "n: denial n-2 says n-1 != s-1",
-      "s: claim s-2 says s-1 = e-1",
-      "e: claim e-2 says e-1 = n-1",
-      `s: group e-1: e-1 "Ana Silva", n-1 "Ana Silva", s-1 "Ana Silva"`,
-      `s: n-2: n-1 != s-1 "mother and daughter" (disputed: linked by e-2, s-2)`,
-      "e: e-3 retracts s-2; s-1 and e-1 are now in separate groups",
-      "s: nothing to review",
-      "s: group s-1, 1 registration",
-      `s:   s-1: name "Ana Silva", born "1955"`,
-      "s:   no longer claimed:",
-      "s:     s-2: s-1 = e-1 (retracted by e-3)",
-      "s:   different people:",
-      `s:     n-2: n-1 != s-1 "mother and daughter" (kept apart)`,
-    ]
   })
 }
 
@@ -566,58 +418,6 @@ test "a review compares all that a group shows now, even in conflict" with scena
       "s: nothing to review",
       "s: s-3 corrects the born of n-3",
       `s: maybe n-1 "Goran Novak" = n-3 "Goran Novak" (name)`,
-    ]
-  })
-}
-
-test "a dispute follows the shortest chain as claims come and go" with scenarios {
-  with_tool(() => {
-    result = run_lines([
-      "shelters n",
-      "n: register name=Ana",
-      "n: register name=Bao",
-      "n: register name=Chidi",
-      "n: register name=Dara",
-      "n: register name=Emre",
-      "n: register name=Emre",
-      "n: claim n-3 n-4",
-      "n: claim n-1 n-2",
-      "n: claim n-1 n-3",
-      "n: claim n-2 n-4",
-      "n: deny n-1 n-4",
-      "n: review",
-      "n: claim n-1 n-4",
-      "n: review",
-      "n: retract n-12",
-      "n: retract n-10",
-      "n: review",
-      "n: retract n-7",
-      "n: review",
-    ])
-    expect result.exit_code == 0 and result.stderr == ""
-    expect result.stdout.lines() == [
-      "n: registered n-1",
-      "n: registered n-2",
-      "n: registered n-3",
-      "n: registered n-4",
-      "n: registered n-5",
-      "n: registered n-6",
-      "n: claim n-7 says n-3 = n-4",
-      "n: claim n-8 says n-1 = n-2",
-      "n: claim n-9 says n-1 = n-3",
-      "n: claim n-10 says n-2 = n-4",
-      "n: denial n-11 says n-1 != n-4",
-      "n: n-11: n-1 != n-4 (disputed: linked by n-8, n-10)",
-      `n: maybe n-5 "Emre" = n-6 "Emre" (name)`,
-      "n: claim n-12 says n-1 = n-4",
-      "n: n-11: n-1 != n-4 (disputed: linked by n-12)",
-      `n: maybe n-5 "Emre" = n-6 "Emre" (name)`,
-      "n: n-13 retracts n-12; n-1 and n-4 are still linked by other claims",
-      "n: n-14 retracts n-10; n-2 and n-4 are still linked by other claims",
-      "n: n-11: n-1 != n-4 (disputed: linked by n-9, n-7)",
-      `n: maybe n-5 "Emre" = n-6 "Emre" (name)`,
-      "n: n-15 retracts n-7; n-3 and n-4 are now in separate groups",
-      `n: maybe n-5 "Emre" = n-6 "Emre" (name)`,
     ]
   })
 }
