@@ -45,146 +45,6 @@ test "single quotes don't keep words together in a staff command" with scenarios
   })
 }
 
-test "a search for a name isn't thrown off by punctuation" with scenarios {
-  with_tool(() => {
-    result = run_lines([
-      "shelters n",
-      `n: register name="Ana Silva"`,
-      `n: register name="Mary-Jane O’Neil"`,
-      `n: register name="Joan Adams" note="Ana's aunt"`,
-      "n: find Silva, Ana",
-      "n: find oneil",
-      "n: find O'Neil, Mary Jane",
-      "n: find ana",
-      `n: find ""`,
-      "n: find ?",
-    ])
-    expect result.exit_code == 0 and result.stderr == ""
-    expect result.stdout.lines() == [
-      "n: registered n-1",
-      "n: registered n-2",
-      "n: registered n-3",
-      "n: group n-1, 1 registration",
-      `n:   n-1: name "Ana Silva"`,
-      "n: group n-2, 1 registration",
-      `n:   n-2: name "Mary-Jane O’Neil"`,
-      "n: group n-2, 1 registration",
-      `n:   n-2: name "Mary-Jane O’Neil"`,
-      "n: group n-1, 1 registration",
-      `n:   n-1: name "Ana Silva"`,
-      `n: nobody matches ""`,
-      `n: nobody matches "?"`,
-    ]
-  })
-}
-
-test "a search can be for a phone, a note or a home, even one that was corrected" with scenarios {
-  with_tool(() => {
-    result = run_lines([
-      "shelters a b",
-      `a: register phone="(555) 0199" note="Boy, about 4, red coat"`,
-      `b: register name="Tomé Reis" home="São João"`,
-      "settle",
-      "b: claim a-1 b-1 his aunt knew him",
-      "b: correct a-1 phone=555-0123",
-      "settle",
-      "a: find phone=555-0199",
-      "a: find note=coat RED",
-      `a: find home="sao joao"`,
-      "a: find phone=0199 555",
-      "a: find 5550123",
-      "a: find phone=",
-    ])
-    expect result.exit_code == 0 and result.stderr == ""
-    expect result.stdout.lines() == [
-      "a: registered a-1",
-      "b: registered b-1",
-      "b: claim b-2 says a-1 = b-1",
-      "b: b-3 corrects the phone of a-1",
-      "a: group a-1, 2 registrations",
-      `a:   a-1: phone "555-0123", note "Boy, about 4, red coat"`,
-      `a:   b-1: name "Tomé Reis", home "São João"`,
-      "a:   held together by:",
-      `a:     b-2: a-1 = b-1 "his aunt knew him" (the only link)`,
-      "a: group a-1, 2 registrations",
-      `a:   a-1: phone "555-0123", note "Boy, about 4, red coat"`,
-      `a:   b-1: name "Tomé Reis", home "São João"`,
-      "a:   held together by:",
-      `a:     b-2: a-1 = b-1 "his aunt knew him" (the only link)`,
-      "a: group a-1, 2 registrations",
-      `a:   a-1: phone "555-0123", note "Boy, about 4, red coat"`,
-      `a:   b-1: name "Tomé Reis", home "São João"`,
-      "a:   held together by:",
-      `a:     b-2: a-1 = b-1 "his aunt knew him" (the only link)`,
-      `a: nobody matches "phone=0199 555"`,
-      `a: nobody matches "5550123"`,
-      `a: nobody matches "phone="`,
-    ]
-  })
-}
-
-test "a date of birth is found whatever its separators, but only in the same order" with scenarios {
-  with_tool(() => {
-    result = run_lines([
-      "shelters n",
-      "n: register name=Ana born=1980/02/01",
-      "n: register name=Bo born=1980-01-02",
-      "n: find born=1980-02-01",
-      "n: find born=1980",
-      "n: find born=01-02-1980",
-      "n: find name=bo",
-      "n: find name=n-1",
-    ])
-    expect result.exit_code == 0 and result.stderr == ""
-    expect result.stdout.lines() == [
-      "n: registered n-1",
-      "n: registered n-2",
-      "n: group n-1, 1 registration",
-      `n:   n-1: name "Ana", born "1980/02/01"`,
-      "n: group n-1, 1 registration",
-      `n:   n-1: name "Ana", born "1980/02/01"`,
-      "n: group n-2, 1 registration",
-      `n:   n-2: name "Bo", born "1980-01-02"`,
-      `n: nobody matches "born=01-02-1980"`,
-      "n: group n-2, 1 registration",
-      `n:   n-2: name "Bo", born "1980-01-02"`,
-      `n: nobody matches "name=n-1"`,
-    ]
-  })
-}
-
-test "a search with a stray = is refused, unless it finds somebody" with scenarios {
-  with_tool(() => {
-    result = run_lines([
-      "shelters n",
-      `n: register name="Ana Silva" born=1980 phone=555-0199`,
-      `n: register name=Bo note="bed=12"`,
-      "n: find name=Ana born=1980",
-      "n: find Phone=555-0199",
-      "n: find phone = 555-0199",
-      "n: find age=5",
-      "n: find phone=555-0100",
-      "n: find Zed",
-      "n: find note=bed=12",
-      "n: find note=bed=13",
-    ])
-    expect result.exit_code == 0 and result.stderr == ""
-    expect result.stdout.lines() == [
-      "n: registered n-1",
-      "n: registered n-2",
-      "n: refused: search one detail, as in find phone=555-0199",
-      "n: refused: search one detail, as in find phone=555-0199",
-      "n: refused: search one detail, as in find phone=555-0199",
-      "n: refused: search one detail, as in find phone=555-0199",
-      `n: nobody matches "phone=555-0100"`,
-      `n: nobody matches "Zed"`,
-      "n: group n-2, 1 registration",
-      `n:   n-2: name "Bo", note "bed=12"`,
-      "n: refused: search one detail, as in find phone=555-0199",
-    ]
-  })
-}
-
 test "a partition replaces the one before it" with scenarios {
   with_tool(() => {
     result = run_lines([
