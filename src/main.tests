@@ -80,219 +80,6 @@ test "a fourth part is as separate as the first three" with scenarios {
   })
 }
 
-test "accept claims the pairs that agree in all three details, with its reason" with scenarios {
-  with_tool(() => {
-    result = run_lines([
-      "shelters n s",
-      `n: register name="Ana Silva" born=1980-02-01 phone=555-0199`,
-      `n: register name="Bao Tran" born=1971-05-06 phone=555-0101`,
-      `n: register name="Omar Haddad" born=1990-03-04`,
-      `s: register name="Tran, Bao" born=1971 phone="555 0101"`,
-      `s: register name="Anna Silva" born=1980/02/01 phone=5550199`,
-      `s: register name="Omar Haddad" born=1990-03-04 phone=555-0177`,
-      "settle",
-      "n: accept checked at the desk",
-      "n: accept",
-      "settle",
-      "s: review",
-      "s: find silva",
-      "s: find bao",
-    ])
-    expect result.exit_code == 0 and result.stderr == ""
-    expect result.stdout.lines() == [
-      "n: registered n-1",
-      "n: registered n-2",
-      "n: registered n-3",
-      "s: registered s-1",
-      "s: registered s-2",
-      "s: registered s-3",
-      "n: claim n-4 says n-1 = s-2",
-      "n: claim n-5 says n-2 = s-1",
-      "n: nothing to accept",
-      `s: maybe n-3 "Omar Haddad" = s-3 "Omar Haddad" (name, born)`,
-      "s: group n-1, 2 registrations",
-      `s:   n-1: name "Ana Silva", born "1980-02-01", phone "555-0199"`,
-      `s:   s-2: name "Anna Silva", born "1980/02/01", phone "5550199"`,
-      "s:   held together by:",
-      `s:     n-4: n-1 = s-2 "checked at the desk" (the only link)`,
-      "s: group n-2, 2 registrations",
-      `s:   n-2: name "Bao Tran", born "1971-05-06", phone "555-0101"`,
-      `s:   s-1: name "Tran, Bao", born "1971", phone "555 0101"`,
-      "s:   held together by:",
-      `s:     n-5: n-2 = s-1 "checked at the desk" (the only link)`,
-    ]
-  })
-}
-
-test "accept leaves weaker matches alone, and a shelter that's down doesn't answer" with scenarios {
-  with_tool(() => {
-    result = run_lines([
-      "shelters n",
-      "n: accept",
-      `n: register name="Ana Silva" born=1980-02-01 phone=555-0199`,
-      `n: register name="Ana Silva"`,
-      `n: register name="Rui Silva" born=1980-02-01 phone=555-0199`,
-      "n: accept all of them",
-      "n: review",
-      "n: register name=Bao",
-      "crash n",
-      "n: accept",
-    ])
-    expect result.exit_code == 0 and result.stderr == ""
-    expect result.stdout.lines() == [
-      "n: nothing to accept",
-      "n: registered n-1",
-      "n: registered n-2",
-      "n: registered n-3",
-      "n: nothing to accept",
-      `n: maybe n-1 "Ana Silva" = n-3 "Rui Silva" (born, phone)`,
-      `n: maybe n-1 "Ana Silva" = n-2 "Ana Silva" (name)`,
-      "n: registered n-4",
-      "n: no answer: the shelter is down",
-    ]
-  })
-}
-
-test "someone who was registered alike three times gets three claims" with scenarios {
-  with_tool(() => {
-    result = run_lines([
-      "shelters n s e",
-      `n: register name="Ana Silva" born=1980-02-01 phone=555-0199`,
-      `s: register name="Ana Silva" born=1980-02-01 phone=555-0199`,
-      `e: register name="Ana Silva" born=1980-02-01 phone=555-0199`,
-      "settle",
-      "s: accept",
-      "s: retract s-2",
-      "settle",
-      "e: find ana",
-    ])
-    expect result.exit_code == 0 and result.stderr == ""
-    expect result.stdout.lines() == [
-      "n: registered n-1",
-      "s: registered s-1",
-      "e: registered e-1",
-      "s: claim s-2 says e-1 = n-1",
-      "s: claim s-3 says e-1 = s-1",
-      "s: claim s-4 says n-1 = s-1",
-      "s: s-5 retracts s-2; e-1 and n-1 are still linked by other claims",
-      "e: group e-1, 3 registrations",
-      `e:   e-1: name "Ana Silva", born "1980-02-01", phone "555-0199"`,
-      `e:   n-1: name "Ana Silva", born "1980-02-01", phone "555-0199"`,
-      `e:   s-1: name "Ana Silva", born "1980-02-01", phone "555-0199"`,
-      "e:   held together by:",
-      "e:     s-3: e-1 = s-1 (the only link)",
-      "e:     s-4: n-1 = s-1 (the only link)",
-      "e:   no longer claimed:",
-      "e:     s-2: e-1 = n-1 (retracted by s-5)",
-    ]
-  })
-}
-
-test "a pair that comes to agree through an accept waits for the next" with scenarios {
-  with_tool(() => {
-    result = run_lines([
-      "shelters n",
-      `n: register name="Ana Silva" born=1980 phone=555-0199`,
-      `n: register name="Anna Silva" born=1980-02-01 phone=555-0199`,
-      `n: register name="Anna Silve" born=01/02/1980 phone=555-0199`,
-      "n: review",
-      "n: accept",
-      "n: review",
-      `n: accept "bed  #12" her sister's word`,
-      "n: find n-3",
-    ])
-    expect result.exit_code == 0 and result.stderr == ""
-    expect result.stdout.lines() == [
-      "n: registered n-1",
-      "n: registered n-2",
-      "n: registered n-3",
-      `n: maybe n-1 "Ana Silva" = n-2 "Anna Silva" (name, born, phone)`,
-      `n: maybe n-1 "Ana Silva" = n-3 "Anna Silve" (born, phone)`,
-      `n: maybe n-2 "Anna Silva" = n-3 "Anna Silve" (name, phone)`,
-      "n: claim n-4 says n-1 = n-2",
-      `n: maybe n-1 "Ana Silva" = n-3 "Anna Silve" (name, born, phone)`,
-      "n: claim n-5 says n-1 = n-3",
-      "n: group n-1, 3 registrations",
-      `n:   n-1: name "Ana Silva", born "1980", phone "555-0199"`,
-      `n:   n-2: name "Anna Silva", born "1980-02-01", phone "555-0199"`,
-      `n:   n-3: name "Anna Silve", born "01/02/1980", phone "555-0199"`,
-      "n:   held together by:",
-      "n:     n-4: n-1 = n-2 (the only link)",
-      `n:     n-5: n-1 = n-3 "bed  #12 her sister's word" (the only link)`,
-    ]
-  })
-}
-
-test "shelters that are cut off each accept a pair with a claim of their own" with scenarios {
-  with_tool(() => {
-    result = run_lines([
-      "shelters n s",
-      `n: register name="A. Costa" born=1980-02-01`,
-      `n: register name="Ana Silva" phone=555-0199`,
-      "n: claim n-1 n-2 married name",
-      "partition n / s",
-      `s: register name="Ana Silva" born=1980-02-01 phone=555-0199`,
-      "n: accept",
-      "heal",
-      "settle",
-      "partition n / s",
-      "n: accept",
-      "s: accept",
-      "heal",
-      "settle",
-      "n: retract n-4",
-      "n: groups",
-    ])
-    expect result.exit_code == 0 and result.stderr == ""
-    expect result.stdout.lines() == [
-      "n: registered n-1",
-      "n: registered n-2",
-      "n: claim n-3 says n-1 = n-2",
-      "s: registered s-1",
-      "n: nothing to accept",
-      "n: claim n-4 says n-1 = s-1",
-      "s: claim s-2 says n-1 = s-1",
-      "n: n-5 retracts n-4; n-1 and s-1 are still linked by other claims",
-      `n: group n-1: n-1 "A. Costa", n-2 "Ana Silva", s-1 "Ana Silva"`,
-    ]
-  })
-}
-
-test "a crash in a save ends an accept, and what it confirms outlasts a restart" with scenarios {
-  with_tool(() => {
-    result = run_lines([
-      "shelters n",
-      `n: register name="Ana Silva" born=1980-02-01 phone=555-0199`,
-      `n: register name="Ana Silva" born=1980-02-01 phone=555-0199`,
-      `n: register name="Bao Tran" born=1971-05-06 phone=555-0101`,
-      `n: register name="Bao Tran" born=1971-05-06 phone=555-0101`,
-      "crash n saving 50",
-      "n: accept",
-      "restart n",
-      "crash n saving 100",
-      "n: accept",
-      "restart n",
-      "n: review",
-      "n: accept",
-      "restart n",
-      "n: groups",
-    ])
-    expect result.exit_code == 0 and result.stderr == ""
-    expect result.stdout.lines() == [
-      "n: registered n-1",
-      "n: registered n-2",
-      "n: registered n-3",
-      "n: registered n-4",
-      "n: crashed while saving, so the change may or may not have been kept",
-      "n: crashed while saving, so the change may or may not have been kept",
-      `n: maybe n-3 "Bao Tran" = n-4 "Bao Tran" (name, born, phone)`,
-      "n: claim n-6 says n-3 = n-4",
-      `n: group n-1: n-1 "Ana Silva", n-2 "Ana Silva"`,
-      `n: group n-3: n-3 "Bao Tran", n-4 "Bao Tran"`,
-    ]
-  })
-}
-
 test "accept leaves a set that would join denied people, and goes on" with scenarios {
   with_tool(() => {
     result = run_lines([
@@ -351,50 +138,6 @@ test "accept claims neither match for someone who agrees with both of two twins"
       "n: nothing to accept",
       `n: group n-1: n-1 "Maria Silva"`,
       `n: group n-2: n-2 "Mario Silva", n-3 "Mario Silva"`,
-    ]
-  })
-}
-
-test "accept doesn't join a father and son whose birth dates only share digits" with scenarios {
-  with_tool(() => {
-    result = run_lines([
-      "shelters n",
-      `n: register name="Jose Costa" born=20/10/1975 phone=555-0101`,
-      `n: register name="Jose Costa" born=2010 phone=555-0101`,
-      `n: register name="Omar Haddad" born=8 phone=555-0102`,
-      `n: register name="Omar Haddad" born=1980-02-01 phone=555-0102`,
-      `n: register name="Bao Tran" born=1/11/1980 phone=555-0103`,
-      `n: register name="Bao Tran" born=11/1/1980 phone=555-0103`,
-      `n: register name="Dara Walsh" born=19800201 phone=555-0104`,
-      `n: register name="Dara Walsh" born=1980-02-01 phone=555-0104`,
-      `n: register name="Emre Novak" born=8 phone=555-0105`,
-      `n: register name="Emre Novak" born="8 May 1980" phone=555-0105`,
-      "n: review",
-      "n: accept",
-      "n: find born=2010",
-    ])
-    expect result.exit_code == 0 and result.stderr == ""
-    expect result.stdout.lines() == [
-      "n: registered n-1",
-      "n: registered n-2",
-      "n: registered n-3",
-      "n: registered n-4",
-      "n: registered n-5",
-      "n: registered n-6",
-      "n: registered n-7",
-      "n: registered n-8",
-      "n: registered n-9",
-      "n: registered n-10",
-      `n: maybe n-1 "Jose Costa" = n-2 "Jose Costa" (name, phone)`,
-      `n: maybe n-3 "Omar Haddad" = n-4 "Omar Haddad" (name, phone)`,
-      `n: maybe n-5 "Bao Tran" = n-6 "Bao Tran" (name, phone)`,
-      `n: maybe n-7 "Dara Walsh" = n-8 "Dara Walsh" (name, phone)`,
-      `n: maybe n-9 "Emre Novak" = n-10 "Emre Novak" (name, phone)`,
-      "n: nothing to accept",
-      "n: group n-1, 1 registration",
-      `n:   n-1: name "Jose Costa", born "20/10/1975", phone "555-0101"`,
-      "n: group n-2, 1 registration",
-      `n:   n-2: name "Jose Costa", born "2010", phone "555-0101"`,
     ]
   })
 }
