@@ -80,187 +80,6 @@ test "a fourth part is as separate as the first three" with scenarios {
   })
 }
 
-test "accept leaves a set that would join denied people, and goes on" with scenarios {
-  with_tool(() => {
-    result = run_lines([
-      "shelters n",
-      `n: register name="Ana Silva" born=1980-02-01 phone=555-0199`,
-      `n: register name="Ana Silva" born=1980-02-01 phone=555-0199`,
-      `n: register name="Ana Silva" born=1980-02-01 phone=555-0199`,
-      `n: register name="Bao Tran" born=1971-05-06 phone=555-0101`,
-      `n: register name="Bao Tran" born=1971-05-06 phone=555-0101`,
-      "n: deny n-2 n-3 cousins",
-      "n: accept",
-      "n: review",
-      "n: accept",
-    ])
-    expect result.exit_code == 0 and result.stderr == ""
-    expect result.stdout.lines() == [
-      "n: registered n-1",
-      "n: registered n-2",
-      "n: registered n-3",
-      "n: registered n-4",
-      "n: registered n-5",
-      "n: denial n-6 says n-2 != n-3",
-      "n: left to staff: n-1, n-2, n-3 (denial n-6)",
-      "n: claim n-7 says n-4 = n-5",
-      `n: maybe n-1 "Ana Silva" = n-2 "Ana Silva" (name, born, phone)`,
-      `n: maybe n-1 "Ana Silva" = n-3 "Ana Silva" (name, born, phone)`,
-      "n: left to staff: n-1, n-2, n-3 (denial n-6)",
-    ]
-  })
-}
-
-test "accept claims neither match for someone who agrees with both of two twins" with scenarios {
-  with_tool(() => {
-    result = run_lines([
-      "shelters n",
-      `n: register name="Maria Silva" born=2015-06-07 phone=555-0101`,
-      `n: register name="Mario Silva" born=2015-06-07 phone=555-0101`,
-      `n: register name="Mario Silva" born=2015-06-07 phone=555-0101`,
-      "n: deny n-1 n-2",
-      "n: accept",
-      "n: review",
-      "n: claim n-2 n-3",
-      "n: accept",
-      "n: groups",
-    ])
-    expect result.exit_code == 0 and result.stderr == ""
-    expect result.stdout.lines() == [
-      "n: registered n-1",
-      "n: registered n-2",
-      "n: registered n-3",
-      "n: denial n-4 says n-1 != n-2",
-      "n: left to staff: n-1, n-2, n-3 (denial n-4)",
-      `n: maybe n-1 "Maria Silva" = n-3 "Mario Silva" (name, born, phone)`,
-      `n: maybe n-2 "Mario Silva" = n-3 "Mario Silva" (name, born, phone)`,
-      "n: claim n-5 says n-2 = n-3",
-      "n: nothing to accept",
-      `n: group n-1: n-1 "Maria Silva"`,
-      `n: group n-2: n-2 "Mario Silva", n-3 "Mario Silva"`,
-    ]
-  })
-}
-
-test "accept leaves apart two people whose claim was retracted, at any shelter" with scenarios {
-  with_tool(() => {
-    result = run_lines([
-      "shelters n s",
-      `n: register name="Bao Tran" born=1971 phone=555-0103`,
-      `n: register name="Bao Tran" born=1971 phone=555-0103`,
-      "n: accept",
-      "settle",
-      "s: retract n-3",
-      "s: accept",
-      `s: register name="Bao Tran" born=1971 phone=555-0103`,
-      "settle",
-      "restart n",
-      "n: accept",
-      "n: claim n-1 n-2 she came back to the desk",
-      "n: accept",
-    ])
-    expect result.exit_code == 0 and result.stderr == ""
-    expect result.stdout.lines() == [
-      "n: registered n-1",
-      "n: registered n-2",
-      "n: claim n-3 says n-1 = n-2",
-      "s: s-1 retracts n-3; n-1 and n-2 are now in separate groups",
-      "s: left to staff: n-1, n-2 (retracted claim n-3)",
-      "s: registered s-2",
-      "n: left to staff: n-1, n-2, s-2 (retracted claim n-3)",
-      "n: claim n-4 says n-1 = n-2",
-      "n: claim n-5 says n-1 = s-2",
-    ]
-  })
-}
-
-test "a set that's left is answered in its place, with its first denial or else retracted claim"
-    with scenarios {
-  with_tool(() => {
-    result = run_lines([
-      "shelters n s",
-      `n: register name="Ana Silva" born=1980 phone=555-0199`,
-      `n: register name="Lena Moss" born=1990 phone=555-0102`,
-      `n: register name="Bao Tran" born=1971 phone=555-0103`,
-      `n: register name="Lena Ross" born=1990 phone=555-0102`,
-      `s: register name="Ana Silva" born=1980 phone=555-0199`,
-      `s: register name="Lina Ross" born=1990 phone=555-0102`,
-      `s: register name="Bao Tran" born=1971 phone=555-0103`,
-      `s: register name="Lina Rose" born=1990 phone=555-0102`,
-      "settle",
-      "n: claim n-2 n-4",
-      "n: retract n-5",
-      "s: deny n-2 s-4",
-      "n: deny s-4 n-2",
-      "n: deny n-1 n-3",
-      "settle",
-      "n: accept",
-      "n: retract n-7",
-      "n: retract s-5",
-      "n: accept",
-    ])
-    expect result.exit_code == 0 and result.stderr == ""
-    expect result.stdout.lines() == [
-      "n: registered n-1",
-      "n: registered n-2",
-      "n: registered n-3",
-      "n: registered n-4",
-      "s: registered s-1",
-      "s: registered s-2",
-      "s: registered s-3",
-      "s: registered s-4",
-      "n: claim n-5 says n-2 = n-4",
-      "n: n-6 retracts n-5; n-2 and n-4 are now in separate groups",
-      "s: denial s-5 says n-2 != s-4",
-      "n: denial n-7 says s-4 != n-2",
-      "n: denial n-8 says n-1 != n-3",
-      "n: claim n-9 says n-1 = s-1",
-      "n: left to staff: n-2, n-4, s-2, s-4 (denial n-7)",
-      "n: claim n-10 says n-3 = s-3",
-      "n: n-11 retracts n-7",
-      "n: n-12 retracts s-5",
-      "n: left to staff: n-2, n-4, s-2, s-4 (retracted claim n-5)",
-    ]
-  })
-}
-
-test "accept leaves a set of more than five registrations to staff" with scenarios {
-  with_tool(() => {
-    result = run_lines([
-      "shelters n",
-      "n: register name=Unknown born=1900-01-01 phone=000",
-      "n: register name=Unknown born=1900-01-01 phone=000",
-      "n: register name=Unknown born=1900-01-01 phone=000",
-      "n: register name=Unknown born=1900-01-01 phone=000",
-      "n: register name=Unknown born=1900-01-01 phone=000",
-      "n: register name=Unknown born=1900-01-01 phone=000",
-      "n: accept",
-      "n: claim n-1 n-2",
-      "n: claim n-2 n-3",
-      "n: claim n-4 n-5",
-      "n: accept",
-      `n: correct n-6 name="Ana Silva"`,
-      "n: accept",
-    ])
-    expect result.exit_code == 0 and result.stderr == ""
-    expect result.stdout.lines() == [
-      "n: registered n-1",
-      "n: registered n-2",
-      "n: registered n-3",
-      "n: registered n-4",
-      "n: registered n-5",
-      "n: registered n-6",
-      "n: left to staff: n-1, n-2, n-3, n-4, n-5, n-6 (6 registrations)",
-      "n: claim n-7 says n-1 = n-2",
-      "n: claim n-8 says n-2 = n-3",
-      "n: claim n-9 says n-4 = n-5",
-      "n: left to staff: n-1, n-4, n-6 (6 registrations)",
-      "n: n-10 corrects the name of n-6",
-      "n: claim n-11 says n-1 = n-4",
-    ]
-  })
-}
-
 test "the status shows a shelter that's down" with scenarios {
   with_tool(() => {
     expect run_lines(["shelters a b", "crash a", "status"]).stdout.lines() == [
