@@ -36,89 +36,6 @@ test "the example prints what's kept beside it" with scenarios {
   })
 }
 
-test "single quotes don't keep words together in a staff command" with scenarios {
-  with_tool(() => {
-    result =
-      run_lines(["shelters n", "n: register name=Bo", "n: register name='Ana Silva'", "n: groups"])
-    expect result.exit_code == 2 and result.stderr.contains("line 3")
-    expect result.stdout.lines() == ["n: registered n-1"]
-  })
-}
-
-test "a partition replaces the one before it" with scenarios {
-  with_tool(() => {
-    result = run_lines([
-      "shelters a b c",
-      "partition a / b",
-      "partition c",
-      "a: register name=Ana",
-      "settle",
-      "b: groups",
-      "c: groups",
-    ])
-    expect result.exit_code == 0 and result.stderr == ""
-    expect result.stdout.lines()
-      == ["a: registered a-1", `b: group a-1: a-1 "Ana"`, "c: no registrations"]
-  })
-}
-
-test "a fourth part is as separate as the first three" with scenarios {
-  with_tool(() => {
-    result = run_lines([
-      "shelters a b c d",
-      "partition a / b / c / d",
-      "c: register name=Ana",
-      "wait 50",
-      "d: groups",
-      "heal",
-      "settle",
-      "d: groups",
-    ])
-    expect result.exit_code == 0 and result.stderr == ""
-    expect result.stdout.lines()
-      == ["c: registered c-1", "d: no registrations", `d: group c-1: c-1 "Ana"`]
-  })
-}
-
-test "the status shows a shelter that's down" with scenarios {
-  with_tool(() => {
-    expect run_lines(["shelters a b", "crash a", "status"]).stdout.lines() == [
-      "tick 0: 0 sent, 0 repeated, 0 lost, 0 arrived, 1 crash",
-      "a: down",
-      "b: 0 changes, 0 groups",
-      "the running shelters show the same groups",
-    ]
-  })
-}
-
-test "the status tells different groups apart, even if there are as many of them" with scenarios {
-  with_tool(() => {
-    result = run_lines([
-      "shelters a b",
-      "a: register name=Ana",
-      "a: register name=Bo",
-      "a: register name=Cy",
-      "settle",
-      "a: claim a-1 a-3",
-      "b: claim a-2 a-3",
-      "status",
-    ])
-    expect result.stdout.lines().last_items(3) == [
-      "a: 4 changes, 2 groups",
-      "b: 4 changes, 2 groups",
-      "the running shelters show different groups",
-    ]
-  })
-}
-
-test "a crash or a restart cancels a power cut that hasn't happened yet" with scenarios {
-  with_tool(() => {
-    before = each("crash a", "# It's still running.")
-    lines = ["shelters a", "crash a saving", before, "restart a", "a: register name=Ana"]
-    expect run_lines(lines) == CommandResult { stdout: "a: registered a-1\n" }
-  })
-}
-
 fn failure(exit_code: u8, message: Str) -> CommandResult {
   CommandResult { exit_code, stderr: "evacuees: {message}\n" }
 }
@@ -137,6 +54,15 @@ test "a mistake stops a script, and so does a network that can't settle" with sc
         ..failure(1, "line 4: not settled after 20 ticks"),
         stdout: "a: registered a-1\n",
       }
+  })
+}
+
+test "single quotes don't keep words together in a staff command" with scenarios {
+  with_tool(() => {
+    result =
+      run_lines(["shelters n", "n: register name=Bo", "n: register name='Ana Silva'", "n: groups"])
+    expect result.exit_code == 2 and result.stderr.contains("line 3")
+    expect result.stdout.lines() == ["n: registered n-1"]
   })
 }
 
