@@ -49,11 +49,12 @@ test "a mistake stops a script, and so does a network that can't settle" with sc
       == failure(2, "line 2: the shelters have already been named")
     expect run_command("run", input: [0xff]) == failure(2, "line 1: it isn't UTF-8")
     expect run_command("run x") == failure(2, `"x": no such file or folder`)
-    expect run_lines(["shelters a b", "network loss=100", "a: register name=Ana", "settle 20"])
-      == CommandResult {
-        ..failure(1, "line 4: not settled after 20 ticks"),
-        stdout: "a: registered a-1\n",
-      }
+
+    stuck: List<Str> = ["shelters a b", "network loss=100", "a: register name=Ana", "settle 20"]
+    expect run_lines(each(stuck, stuck + ["a: groups"])) == CommandResult {
+      ..failure(1, "line 4: not settled after 20 ticks"),
+      stdout: "a: registered a-1\n",
+    }
   })
 }
 

@@ -225,3 +225,35 @@ test "a crash in a save ends an accept, and what it confirms outlasts a restart"
     => n: group n-3: n-3 "Bao Tran", n-4 "Bao Tran"
     `)
 }
+
+test "accept takes ids as its reason, and a phone with a remark doesn't agree" {
+  expect_transcript(`
+    shelters n
+    n: register name="Ana Silva" born=1980 phone="555-0111 (sister)"
+    => n: registered n-1
+    n: register name="Ana Silva" born=1980 phone=555-0111
+    => n: registered n-2
+    n: register name="Bao Tran" born=1971 phone=555-0103
+    => n: registered n-3
+    n: register name="Bao Tran" born=1971 phone=555-0103
+    => n: registered n-4
+    n: deny n-3 n-4
+    => n: denial n-5 says n-3 != n-4
+    n: accept
+    => n: nothing to accept
+    n: retract n-5
+    => n: n-6 retracts n-5
+    n: accept n-1 n-2
+    => n: claim n-7 says n-3 = n-4
+    n: review
+    => n: maybe n-1 "Ana Silva" = n-2 "Ana Silva" (name, born)
+    n: find bao
+    => n: group n-3, 2 registrations
+    => n:   n-3: name "Bao Tran", born "1971", phone "555-0103"
+    => n:   n-4: name "Bao Tran", born "1971", phone "555-0103"
+    => n:   held together by:
+    => n:     n-7: n-3 = n-4 "n-1 n-2" (the only link)
+    => n:   different people:
+    => n:     n-5: n-3 != n-4 (retracted by n-6)
+    `)
+}

@@ -79,3 +79,34 @@ test "a crash or a restart cancels a power cut that hasn't happened yet" {
     => a: registered a-1
     """)
 }
+
+test "a claim that arrives late and repeated, after its retraction, stays retracted" {
+  expect_transcript(`
+    shelters n s
+    n: register name=Ana
+    => n: registered n-1
+    n: register name=Anna
+    => n: registered n-2
+    settle
+    network repeat=100 delay=50
+    n: claim n-1 n-2
+    => n: claim n-3 says n-1 = n-2
+    network
+    n: retract n-3
+    => n: n-4 retracts n-3; n-1 and n-2 are now in separate groups
+    crash n
+    wait 10
+    restart s
+    s: find n-1
+    => s: group n-1, 1 registration
+    => s:   n-1: name "Ana"
+    wait 60
+    s: find n-1
+    => s: group n-1, 1 registration
+    => s:   n-1: name "Ana"
+    => s:   no longer claimed:
+    => s:     n-3: n-1 = n-2 (retracted by n-4)
+    s: retract n-3
+    => s: refused: n-3 is already retracted
+    `)
+}
