@@ -1,12 +1,12 @@
 import ./changes { Change, Field }
 import ./duplicates
-import ./samples { denial, id, replica_of, retraction, same_person }
+import ./samples { denial, id, registration_with, replica_of, retraction, same_person }
 
 const details: List<(Field, Text)> = [(:name, "Ana"), (:born, "1980"), (:phone, "555")]
 
 // Two registrations, r-1 and r-2, agree in every detail. No other has arrived.
 fn plan_with(changes: [Change]) -> List<Step> {
-  alike = ["r-1", "r-2"].map(record => Change { id: id(record), action: :register(details) })
+  alike = ["r-1", "r-2"].map(record => registration_with(record, details))
   replica = replica_of(alike + changes)
   plan(replica, duplicates.likely(replica, :surest))
 }

@@ -4,7 +4,7 @@ import ./changes { Change, Field }
 import ./evidence
 import ./likeness { has_digit, should_agree }
 import ./lookup
-import ./samples { correction, denial, id, replica_of, retraction, same_person }
+import ./samples { correction, denial, registration_with, replica_of, retraction, same_person }
 
 const names: List<Text> = [
   "", "ana", "anna", "ana silva", "silva anna", "ana maria silva", "maria silva", "bao tran",
@@ -28,9 +28,7 @@ fn some_changes(edit rng: random.Rng) -> List<Change> {
   var changes = List<Change>()
   for record in records {
     given = fields.map(field => (field, some_value(edit rng, field)))
-    if rng.below(6) > 0 {
-      changes.push(Change { id: id(record), action: :register(given) })
-    }
+    if rng.below(6) > 0 { changes.push(registration_with(record, given)) }
   }
 
   for serial in 1..=rng.between(1, 20) {

@@ -3,7 +3,9 @@ import random
 import shlex
 import unicode
 import ./changes { Change, Field }
-import ./samples { correction, denial, id, registration, replica_of, retraction, same_person }
+import ./samples {
+  correction, denial, id, registration, registration_with, replica_of, retraction, same_person,
+}
 import ./script
 
 test "a lookup shows the whole group and its claims, in any order of arrival" (seed: u32) {
@@ -14,7 +16,7 @@ test "a lookup shows the whole group and its claims, in any order of arrival" (s
     correction("a-2", "b-1", :phone, "555", []),
     correction("b-2", "b-1", :phone, "556", []),
     correction("c-2", "c-1", :name, "", []),
-    Change { id: id("a-3"), action: :same_person(id("a-1"), id("b-1"), "same scar") },
+    same_person("a-3", "a-1", "b-1", "same scar"),
     same_person("b-3", "b-1", "a-1"),
     same_person("b-4", "b-1", "d-1"),
     same_person("b-5", "b-1", "c-1"),
@@ -47,7 +49,7 @@ test "a lookup ends with the denials that touch its group, in any order of arriv
     registration("a-1", "Ana"),
     same_person("b-1", "a-1", "r-2"),
     same_person("a-2", "r-3", "r-2"),
-    Change { id: id("a-10"), action: :different_people(id("r-4"), id("r-2"), "\"A\"\nB") },
+    denial("a-10", "r-4", "r-2", "\"A\"\nB"),
     denial("a-9", "a-1", "r-3"),
     denial("b-2", "r-2", "a-1"),
     denial("b-3", "r-4", "r-5"),
@@ -134,7 +136,7 @@ test "a name can't forge a line" {
 }
 
 test "nor can a claim's reason" {
-  made = Change { id: id("a-2"), action: :same_person(id("a-1"), id("b-1"), "A\nB") }
+  made = same_person("a-2", "a-1", "b-1", "A\nB")
   expect find(replica_of([registration("a-1", "Ana"), made]), "a-1").last()
     == `    a-2: a-1 = b-1 "A�B" (the only link)`
 }
@@ -150,10 +152,7 @@ type Piece = Int where 0 <= it < 10
 
 test "whatever staff type is shown as one word, quoted as they'd type it" (pieces: List<Piece>) {
   text = "A" + pieces.map(piece => awkward_pieces[piece]).join("")
-  replica = replica_of([
-    registration("a-1", text),
-    Change { id: id("a-2"), action: :same_person(id("a-1"), id("b-1"), text) },
-  ])
+  replica = replica_of([registration("a-1", text), same_person("a-2", "a-1", "b-1", text)])
   lines = find(replica, "a-1")
   expect shlex.split(lines[1]) == ["a-1:", "name", text]
   expect shlex.split(lines[4]) == ["a-2:", "a-1", "=", "b-1", text, "(the", "only", "link)"]
@@ -168,10 +167,7 @@ test "what's shown in quotes is saved as the same text if it's typed back" (
 ) {
   reason = pieces.map(piece => awkward_pieces[piece]).join("") + other + each("A", `\`, `"`)
   name = unicode.trim(reason)  // A detail is saved without spaces at its ends.
-  replica = replica_of([
-    registration("a-1", name),
-    Change { id: id("a-2"), action: :same_person(id("a-1"), id("b-1"), reason) },
-  ])
+  replica = replica_of([registration("a-1", name), same_person("a-2", "a-1", "b-1", reason)])
   lines = find(replica, "a-1")
   shown_name = lines[1].trim_prefix("  a-1: name ")
   shown_reason = lines[4].trim_prefix("    a-2: a-1 = b-1 ").trim_suffix(" (the only link)")
@@ -287,7 +283,7 @@ test "a search finds exactly those who have or had a matching value in that deta
       given.extend([(record, field, first), (record, field, second)])
     }
 
-    changes.push(Change { id: id(record), action: :register(registered) })
+    changes.push(registration_with(record, registered))
   }
 
   replica = replica_of(changes)
@@ -309,7 +305,7 @@ fn has_letter_or_digit(text: Str) -> Bool {
 // The value is registered and then cleared at a-1, and is given by a correction at b-1.
 fn expect_found_by(field: Field, value: Str) {
   replica = replica_of([
-    Change { id: id("a-1"), action: :register([(field, value)]) },
+    registration_with("a-1", [(field, value)]),
     correction("a-2", "a-1", field, "", []),
     registration("b-1", ""),
     correction("b-2", "b-1", field, value, []),
@@ -356,7 +352,7 @@ fn some_clue(edit rng: random.Rng) -> Text {
 
 test "staff who give someone's own details are never told that nobody matches" (seed: u32) {
   var rng = random.new(seed)
-  replica = replica_of([Change { id: id("a-1"), action: :register(ana) }])
+  replica = replica_of([registration_with("a-1", ana)])
   clues = List.filled_by(rng.between(1, 3), _ => some_clue(edit rng))
   answer = find(replica, each("", "Ana ") + clues.join(each(" ", ", ")))
   expect answer == find(replica, "a-1")

@@ -1,6 +1,8 @@
 import ./disk { SimulatedDisk }
 import ./journal { PowerCut, Storage }
-import ./samples { correction, id, registration }
+import ./samples {
+  ask_to_claim, ask_to_register, correction, id, registration, replica_of, retraction, same_person,
+}
 
 type FakeRadio { sent: List<(Text, Message)> = [] }
 
@@ -10,14 +12,14 @@ FakeRadio is Radio {
 
 with Storage = SimulatedDisk.new(), Radio = FakeRadio {}
 
-fn register(name: Str) -> Request { :register([(:name, name)]) }
-
-fn same_person(first: Str, second: Str) -> Request { :same_person(id(first), id(second), "") }
-
 // Holds the registrations north-1 and north-2, and the claim north-3 that joins them.
 fn north_with_a_claim() -> Node {
   var node = Node.start("north", ["south", "east"])
-  for request in [register("Ana"), register("Anna"), same_person("north-1", "north-2")] {
+  for request in [
+    ask_to_register("Ana"),
+    ask_to_register("Anna"),
+    ask_to_claim("north-1", "north-2"),
+  ] {
     _ = node.submit(request)
   }
 
@@ -28,7 +30,7 @@ test "a restart keeps every change, and carries on numbering" {
   earlier = north_with_a_claim()
   var node = Node.start("north", ["south", "east"])
   expect node.replica.changes == earlier.replica.changes
-  expect node.submit(register("Bo")) == id("north-4")
+  expect node.submit(ask_to_register("Bo")) == id("north-4")
 }
 
 test "a change that's torn by a power cut is not confirmed, sent or kept" {
@@ -44,11 +46,11 @@ test "a change that's torn by a power cut is not confirmed, sent or kept" {
 test "requests that make no sense here are refused, and change nothing" {
   var node = north_with_a_claim()
   saved = Storage.contents()
-  expect node.submit(register(" ")) fails :no_details
-  expect node.submit(same_person("north-1", "south-1")) fails :unknown_registration(_)
-  expect node.submit(same_person("north-3", "north-1")) fails :unknown_registration(_)
-  expect node.submit(same_person("north-1", "north-1")) fails :same_registration
-  expect node.submit(same_person("north-2", "north-1")) fails :repeated_verdict(_)
+  expect node.submit(ask_to_register(" ")) fails :no_details
+  expect node.submit(ask_to_claim("north-1", "south-1")) fails :unknown_registration(_)
+  expect node.submit(ask_to_claim("north-3", "north-1")) fails :unknown_registration(_)
+  expect node.submit(ask_to_claim("north-1", "north-1")) fails :same_registration
+  expect node.submit(ask_to_claim("north-2", "north-1")) fails :repeated_verdict(_)
   expect node.submit(:retract(id(each("north-1", "south-1")))) fails :unknown_verdict(_)
   expect node.submit(:correct(id("north-3"), :name, "Bo")) fails :unknown_registration(_)
   expect node.replica.changes.size == 3 and Storage.contents() == saved
@@ -59,7 +61,7 @@ test "a pair can be claimed again after a retraction, as a new claim" {
   _ = node.submit(:retract(id("north-3")))
   expect node.submit(:retract(id("north-3"))) fails :already_retracted(_)
 
-  again = node.submit(same_person("north-1", "north-2"))
+  again = node.submit(ask_to_claim("north-1", "north-2"))
   expect node.replica.is_retracted(id("north-3")) and not node.replica.is_retracted(again)
 }
 
@@ -69,7 +71,7 @@ fn south_with_norths_claim() -> Node {
   node.receive("north", :changes([
     registration("north-1", "Ana"),
     registration("north-2", "Anna"),
-    samples.same_person("north-3", "north-1", "north-2"),
+    same_person("north-3", "north-1", "north-2"),
   ]))
 
   node
@@ -77,10 +79,10 @@ fn south_with_norths_claim() -> Node {
 
 test "a shelter can make its own claim about a pair that another has claimed, and it survives" {
   var node = south_with_norths_claim()
-  own = node.submit(each(same_person("north-1", "north-2"), same_person("north-2", "north-1")))
-  node.receive("north", :changes([samples.retraction("north-4", "north-3")]))
+  own = node.submit(each(ask_to_claim("north-1", "north-2"), ask_to_claim("north-2", "north-1")))
+  node.receive("north", :changes([retraction("north-4", "north-3")]))
   expect node.replica.is_retracted(id("north-3")) and not node.replica.is_retracted(own)
-  expect node.submit(same_person("north-1", "north-2")) fails :repeated_verdict(own)
+  expect node.submit(ask_to_claim("north-1", "north-2")) fails :repeated_verdict(own)
 }
 
 test "a shelter can retract another's claim" {
@@ -91,16 +93,16 @@ test "a shelter can retract another's claim" {
 
 test "a denial stops a claim through a chain, after the other refusals, until it's retracted" {
   var node = north_with_a_claim()
-  _ = node.submit(register("Bo"))
+  _ = node.submit(ask_to_register("Bo"))
   node.receive("south", :changes([
     samples.denial("south-1", "north-4", "north-1"),
-    samples.same_person("south-2", "north-4", "south-9"),
+    same_person("south-2", "north-4", "south-9"),
   ]))
 
   saved = Storage.contents()
-  request = each(same_person("north-2", "north-4"), same_person("north-4", "north-2"))
+  request = each(ask_to_claim("north-2", "north-4"), ask_to_claim("north-4", "north-2"))
   expect node.submit(request) fails :kept_apart(denial) and denial.id == id("south-1")
-  expect node.submit(same_person("north-1", "south-9")) fails :unknown_registration(_)
+  expect node.submit(ask_to_claim("north-1", "south-9")) fails :unknown_registration(_)
   expect Storage.contents() == saved
 
   _ = node.submit(:retract(id("south-1")))
@@ -131,7 +133,7 @@ test "a correction replaces a value that arrives late, if the one on show had re
   made = node.submit(:correct(id("north-1"), :phone, "557"))
 
   // This shelter never gets north-4.
-  elsewhere = samples.replica_of([
+  elsewhere = replica_of([
     Change { id: made, action: node.replica.changes[made] },
     correction("east-1", "north-1", :phone, "555", []),
   ])
@@ -140,7 +142,7 @@ test "a correction replaces a value that arrives late, if the one on show had re
 
 test "a node announces its change to every peer" {
   var node = Node.start("north", ["south", "east"])
-  _ = node.submit(register("Ana"))
+  _ = node.submit(ask_to_register("Ana"))
   announcement = Message.changes([registration("north-1", "Ana")])
   expect Radio.sent == [("south", announcement), ("east", announcement)]
 }

@@ -1,11 +1,9 @@
 import ./groups
 import ./network { Conditions, Delays }
 import ./node { ticks_between_summaries }
-import ./samples { id }
+import ./samples { ask_to_claim, ask_to_register, id }
 
 const max_ticks = 10_000
-
-fn register(name: Str) -> Request { :register([(:name, name)]) }
 
 fn Simulation.group_count(self, name: Str) -> Int {
   node = @node(name) else panic("{name} is down")
@@ -15,7 +13,7 @@ fn Simulation.group_count(self, name: Str) -> Int {
 // Every shelter holds the registrations a-1 and b-1.
 fn two_registrations() -> Simulation {
   var simulation = Simulation.new(["a", "b", "c"], 1)
-  for name in ["a", "b"] { _ = simulation.submit(name, register("Ana")) }
+  for name in ["a", "b"] { _ = simulation.submit(name, ask_to_register("Ana")) }
   expect simulation.settle(max_ticks)
   simulation
 }
@@ -27,7 +25,7 @@ test "a claim that arrives long after its retraction doesn't come back, even acr
     delays: Delays { shortest: 200, longest: 200 },
   })
 
-  made = simulation.submit("a", :same_person(id("a-1"), id("b-1"), ""))
+  made = simulation.submit("a", ask_to_claim("a-1", "b-1"))
   simulation.set_conditions(Conditions {})
   _ = simulation.submit("a", :retract(made))
 
@@ -42,7 +40,7 @@ test "a claim that arrives long after its retraction doesn't come back, even acr
 test "a change spreads through a peer after its author is gone" {
   var simulation = two_registrations()
   simulation.partition([["c"]])
-  _ = simulation.submit("a", :same_person(id("a-1"), id("b-1"), ""))
+  _ = simulation.submit("a", ask_to_claim("a-1", "b-1"))
   expect simulation.settle(max_ticks)
   expect simulation.group_count("c") == 2
 
@@ -50,7 +48,7 @@ test "a change spreads through a peer after its author is gone" {
   simulation.partition([])
   expect simulation.settle(max_ticks)
   expect simulation.group_count("c") == 1
-  expect simulation.submit("a", register("Bo")) fails ShelterIsDown {}
+  expect simulation.submit("a", ask_to_register("Bo")) fails ShelterIsDown {}
 }
 
 test "any two shelters catch up by themselves, however many others are out of reach" {
@@ -58,7 +56,7 @@ test "any two shelters catch up by themselves, however many others are out of re
   for other in names[1..] {
     var simulation = Simulation.new(names, 1)
     simulation.partition([["s0"]])
-    for name in [names[0], other] { _ = simulation.submit(name, register("Ana")) }
+    for name in [names[0], other] { _ = simulation.submit(name, ask_to_register("Ana")) }
 
     simulation.partition([["s0", other]])
     simulation.wait(names.size * ticks_between_summaries + 2)
@@ -69,11 +67,11 @@ test "any two shelters catch up by themselves, however many others are out of re
 test "a change that was saved but never announced still spreads, and keeps its id" {
   var simulation = two_registrations()
   simulation.crash_in_next_save("c", 100)
-  expect simulation.submit("c", register("Bo")) fails PowerCut {}
+  expect simulation.submit("c", ask_to_register("Bo")) fails PowerCut {}
   expect simulation.node("c") is none
 
   simulation.restart("c")
-  expect simulation.submit("c", register("Cy")) == id("c-2")
+  expect simulation.submit("c", ask_to_register("Cy")) == id("c-2")
   expect simulation.settle(max_ticks)
   expect simulation.group_count("a") == 4
 }
@@ -81,7 +79,7 @@ test "a change that was saved but never announced still spreads, and keeps its i
 test "shelters catch up while they keep crashing" (seed: u32) {
   var simulation = Simulation.new(["a", "b", "c"], seed)
   simulation.set_conditions(Conditions { loss: 100 })
-  for name in ["a", "b", "c"] { _ = simulation.submit(name, register("Ana")) }
+  for name in ["a", "b", "c"] { _ = simulation.submit(name, ask_to_register("Ana")) }
   expect not simulation.settle(50)
 
   simulation.set_conditions(Conditions { loss: 20 })
