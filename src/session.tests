@@ -1,23 +1,96 @@
+// Tests accept on random work. The rules' numbers are those in NOTES.md.
 import random
 
-fn some_id(edit rng: random.Rng) -> Text { "{["a", "b"][rng.below(2)]}-{rng.between(1, 6)}" }
+const shelters: List<Text> = ["a", "b"]
 
-// The values are few and alike, so many pairs agree, and some only do once groups are joined.
-fn some_work(edit rng: random.Rng) -> Text {
-  (one, another) = (some_id(edit rng), some_id(edit rng))
-  name = ["Ana Silva", "Anna Silva", "Anna Silve", "Bao Tran"][rng.below(4)]
-  born = ["1980", "1980", "1980-02-01", "1980-11-30", ""][rng.below(5)]
-  phone = ["555-0101", "555 0101", "555-0177", ""][rng.below(4)]
-  match rng.below(10) {
-    0 => "claim {one} {another}"
-    1 => "retract {one}"
-    2 => "correct {one} phone=\"{phone}\""
-    3..=5 => "deny {one} {another}"
-    else => "register name=\"{name}\" born={born} phone=\"{phone}\""
+// Most of these are alike, but not all agree. So one person may match two who don't match each
+// other, and some pairs only agree once groups are joined. A repeated value is drawn more often.
+const names: List<Text> = [
+  "Maria Silva", "Maria Silva", "Mario Silva", "Mario Silva", "Mario Silve", "Mario Silve",
+  "Dario Silve", "Marisa Silva", "Bao Tran", "Bao Tran",
+]
+
+const dates: List<Text> = [
+  "2015", "2015", "2015", "2015", "2015-06-07", "2015-06-07", "2015-11-30", "2015-11-30", "",
+]
+
+const phones: List<Text> = [
+  "555-0101", "555-0101", "555-0101", "555 0101", "555 0101", "555-0177", "555-0177", "",
+]
+
+fn pick(edit rng: random.Rng, choices: [Text]) -> Text { choices[rng.below(choices.size)] }
+
+fn some_person(edit rng: random.Rng) -> Text {
+  (name, born, phone) = (pick(edit rng, names), pick(edit rng, dates), pick(edit rng, phones))
+  "name=\"{name}\" born={born} phone=\"{phone}\""
+}
+
+// It's usually one of these ids. Otherwise it may be of the wrong kind, or not have arrived.
+fn some_id(edit rng: random.Rng, usual: [Id]) -> Text {
+  if rng.below(10) > 0 and rng.choice(usual) is some(id) { return "{id}" }
+  "{pick(edit rng, shelters)}-{rng.between(1, 6)}"
+}
+
+fn some_work(edit rng: random.Rng, replica: Replica) -> Text {
+  records = replica.changes.keys().filter(id => replica.has_registration(id))
+  verdicts = replica.changes.keys().filter(id => replica.changes[id].subjects().size == 2)
+  (one, another) = (some_id(edit rng, records), some_id(edit rng, records))
+  match rng.below(12) {
+    0 if records.size >= 2 => "deny {one} {another}"
+    1..=2 if records.size >= 2 => "claim {one} {another}"
+    3..=5 if not verdicts.is_empty() => "retract {some_id(edit rng, verdicts)}"
+    6 => "correct {one} phone=\"{pick(edit rng, phones)}\""
+    else => "register {some_person(edit rng)}"
   }
 }
 
-// A slow model of accept, from the ticket's words. It reads the review, and types a claim for each
+fn Session.replica_at(self, shelter: Str) -> Replica {
+  replica_at(@simulation else panic("the shelters are named"), shelter)
+}
+
+fn Session.restart_if_down(edit self, shelter: Str) {
+  if @simulation is some(simulation) and simulation.node(shelter) is none {
+    _ = @run_line("restart {shelter}")
+  }
+}
+
+// One accept, with the session on each side of it. If the shelter crashed, it has been restarted.
+data Trial { shelter: Text, reason: Text, before: Session, answers: List<Text>, after: Session }
+
+// Staff at two shelters work, and accept several times. The network is poor, so a claim may arrive
+// before its registrations, or a retraction before its claim.
+fn check_each_accept(seed: u32, check: fn(Trial)) {
+  var session = Session.new(seed), rng = random.new(seed)
+  _ = session.run_line("shelters {shelters.join(" ")}")
+  _ = session.run_line("network loss={rng.between(30, 50)} repeat=10 delay=1..{rng.between(4, 6)}")
+  longest_wait = rng.between(1, 3)
+  for round in 0..6 {
+    for _ in 0..rng.between(4, 12) {
+      shelter = pick(edit rng, shelters)
+      _ = session.run_line("{shelter}: {some_work(edit rng, session.replica_at(shelter))}")
+      _ = session.run_line("wait {rng.below(longest_wait + 1)}")
+    }
+
+    // No time passes, so if both accept, neither has heard of the other's claims.
+    for shelter in rng.sample(shelters, rng.between(1, 2)) {
+      may_crash = rng.below(4) == 0
+      if may_crash {
+        _ = session.run_line("crash {shelter} saving {min(rng.below(150), 100)}")
+      }
+
+      reason = pick(edit rng, ["", "round {round}"])
+      before = copy session
+      answers = session.run_line("{shelter}: accept {reason}")
+      session.restart_if_down(shelter)
+      check(Trial { shelter, reason, before, answers, after: session })
+
+      // This also cancels a crash that hasn't happened.
+      if may_crash or rng.below(2) == 0 { _ = session.run_line("restart {shelter}") }
+    }
+  }
+}
+
+// A slow model of accept, from README.md's words. It reads the review, and types a claim for each
 // line with all three details, unless that line's set is left to staff.
 fn Session.accept_by_hand(edit self, shelter: Str, reason: Str) -> List<Text> {
   lines = @run_line("{shelter}: review")
@@ -75,58 +148,65 @@ fn are_in_two(members: [List<Id>], first: Id, second: Id) -> Bool {
     and members.any(group => group.has(second))
 }
 
-fn Session.changes_at(self, shelter: Str) -> Map<Id, Action>? {
-  (try (try @simulation).node(shelter)).replica.changes
+test "accept claims, and leaves to staff, just what the model does by hand" (seed: u32) {
+  check_each_accept(seed, trial => {
+    shelter = trial.shelter
+    var session = copy trial.after, by_hand = copy trial.before
+    expect trial.answers == by_hand.accept_by_hand(shelter, trial.reason)  // Rule 13.
+
+    by_hand.restart_if_down(shelter)
+    for line in ["status", "restart {shelter}", "status"] {
+      expect session.run_line(line) == by_hand.run_line(line)
+      expect session.replica_at(shelter).changes == by_hand.replica_at(shelter).changes
+    }
+  })
 }
 
-fn Session.dispute_count(edit self, shelter: Str) -> Int {
+fn Session.dispute_count(take self, shelter: Str) -> Int {
   @run_line("{shelter}: review").count(line => line.contains("disputed"))
 }
 
-test "accept does just what the model does by hand, and a crash loses none that it confirmed" (
-  seed: u32,
-) {
-  var session = Session.new(seed), rng = random.new(seed)
-  _ = session.run_line("shelters a b")
-  _ = session.run_line("network loss=30 repeat=10 delay=1..4")
-  for round in 0..4 {
-    for _ in 0..12 {
-      _ = session.run_line("{["a", "b"][rng.below(2)]}: {some_work(edit rng)}")
-      _ = session.run_line("wait {rng.below(4)}")
+test "a crash loses no claim that accept confirmed, and accept starts no dispute" (seed: u32) {
+  check_each_accept(seed, trial => {
+    shelter = trial.shelter
+    var restarted = copy trial.after
+    _ = restarted.run_line("restart {shelter}")
+    kept = restarted.replica_at(shelter).changes
+    for answer in trial.answers.filter(line => line.starts_with("{shelter}: claim")) {
+      ids = answer.words().filter_map(word => Id.parse(word))
+      expect kept.get(ids[0]) == :same_person(ids[1], ids[2], trial.reason)  // Rule 5.
     }
 
-    // No time passes, so each accepts without having heard of the other's claims.
-    for shelter in ["a", "b"] {
-      if rng.below(4) == 0 {
-        _ = session.run_line("crash {shelter} saving {min(rng.below(150), 100)}")
-      }
-
-      var by_hand = copy session
-      disputes = session.dispute_count(shelter)
-      answers = session.run_line("{shelter}: accept round {round}")
-      expect answers == by_hand.accept_by_hand(shelter, "round {round}")  // Rule 13.
-      for line in ["restart {shelter}", "status"] {
-        expect session.run_line(line) == by_hand.run_line(line)
-      }
-
-      kept = session.changes_at(shelter) else panic("it was restarted")
-      expect by_hand.changes_at(shelter) == kept
-      expect session.dispute_count(shelter) == disputes  // Rule 12.
-
-      // Rule 5.
-      for answer in answers.filter(line => line.starts_with("{shelter}: claim")) {
-        ids = answer.words().filter_map(word => Id.parse(word))
-        expect kept.get(ids[0]) == :same_person(ids[1], ids[2], "round {round}")
-      }
-    }
-  }
+    expect restarted.dispute_count(shelter) == trial.before.dispute_count(shelter)  // Rule 12.
+  })
 }
 
-// These are all alike, but not all agree. So one person may match two who don't match each other.
-fn some_person(edit rng: random.Rng) -> Text {
-  name = ["Maria Silva", "Mario Silva", "Mario Silve", "Dario Silve"][rng.below(4)]
-  born = ["2015", "2015-06-07", "2015-11-30"][rng.below(3)]
-  "name=\"{name}\" born={born} phone=555-010{rng.below(2)}"
+fn are_in_one_group(replica: Replica, one: Id, another: Id) -> Bool {
+  groups.group_of(replica, one).members.has(another)
+}
+
+test "accept never joins two people whom staff have denied or parted, through any chain" (
+  seed: u32,
+) {
+  check_each_accept(seed, trial => {
+    (was, now) = (trial.before.replica_at(trial.shelter), trial.after.replica_at(trial.shelter))
+    for id, action in was.changes {
+      [first, second] = action.subjects() else continue
+      says_apart = was.is_retracted(id) == (action is :same_person(_, _, _))
+      if says_apart and not are_in_one_group(was, first, second) {
+        expect not are_in_one_group(now, first, second)  // Rules 12 and 14.
+      }
+    }
+  })
+}
+
+test "accept never makes a group of more than five registrations" (seed: u32) {
+  check_each_accept(seed, trial => {
+    earlier = groups.all_groups(trial.before.replica_at(trial.shelter)).map(group => group.members)
+    for group in groups.all_groups(trial.after.replica_at(trial.shelter)) {
+      if not earlier.has(group.members) { expect group.members.size <= 5 }  // Rule 15.
+    }
+  })
 }
 
 // Registers the people in this order, says the same of them whatever it is, and accepts. Returns
@@ -152,89 +232,15 @@ fn groups_after_accept(
   ids.map(id => groups.group_of(replica, id).members.map(each => order[each.serial - 1]).sorted())
 }
 
-fn Session.replica_at(self, shelter: Str) -> Replica {
-  replica_at(@simulation else panic("the shelters are named"), shelter)
-}
-
 test "whom accept joins never depends on who was registered first" (seed: u32) {
   var rng = random.new(seed)
-  people = List.filled_by(rng.between(3, 10), _ => some_person(edit rng))
-  var order = List.filled_by(people.size, at => Int(at))
-  verbs: List<Str> = ["deny", "deny", "claim"]
-  verdicts = List.filled_by(rng.between(1, 4), _ => (verbs[rng.below(3)], rng.sample(order, 2)))
-  expected = groups_after_accept(people, verdicts, order)
-  rng.shuffle(edit order)
-  expect groups_after_accept(people, verdicts, order) == expected
-}
-
-// Staff at two shelters register people who are alike, and claim, deny and retract among them. The
-// network is poor, so a claim may arrive before its registrations, or a retraction before its
-// claim.
-fn Session.do_some_work(edit self, edit rng: random.Rng) {
-  for _ in 0..rng.between(4, 12) {
-    shelter = ["a", "b"][rng.below(2)]
-    replica = @replica_at(shelter)
-    records = replica.changes.keys().filter(id => replica.has_registration(id))
-    verdicts = replica.changes.keys().filter(id => replica.changes[id].subjects().size == 2)
-    pair = rng.sample(records, min(records.size, 2)).map(id => "{id}").join(" ")
-    command = match rng.below(10) {
-      0 if records.size >= 2 => "deny {pair}"
-      1..=2 if records.size >= 2 => "claim {pair}"
-      3..=5 if not verdicts.is_empty() => "retract {verdicts[rng.below(verdicts.size)]}"
-      else => "register {some_person(edit rng)}"
-    }
-
-    _ = @run_line("{shelter}: {command}")
-    _ = @run_line("wait {rng.below(3)}")
+  for _ in 0..3 {  // Most draws leave no set to staff.
+    people = List.filled_by(rng.between(3, 10), _ => some_person(edit rng))
+    var order = List.filled_by(people.size, at => Int(at))
+    verbs: List<Str> = ["deny", "deny", "claim"]
+    verdicts = List.filled_by(rng.between(1, 4), _ => (verbs[rng.below(3)], rng.sample(order, 2)))
+    expected = groups_after_accept(people, verdicts, order)
+    rng.shuffle(edit order)
+    expect groups_after_accept(people, verdicts, order) == expected
   }
-}
-
-// Has each shelter accept several times, with work in between, and checks every answer with the
-// session before and after it.
-fn check_each_accept(seed: u32, check: fn(Session, Str, [Text], Session)) {
-  var session = Session.new(seed), rng = random.new(seed)
-  _ = session.run_line("shelters a b")
-  _ = session.run_line("network loss=40 repeat=10 delay=1..6")
-  for shelter in ["a", "b", "a", "b", "a"] {
-    session.do_some_work(edit rng)
-    before = copy session
-    answers = session.run_line("{shelter}: accept")
-    check(before, shelter, answers, session)
-  }
-}
-
-fn are_in_one_group(replica: Replica, one: Id, another: Id) -> Bool {
-  groups.group_of(replica, one).members.has(another)
-}
-
-test "accept never joins two people whom staff have denied or parted, through any chain" (
-  seed: u32,
-) {
-  check_each_accept(seed, (before, shelter, _, after) => {
-    (was, now) = (before.replica_at(shelter), after.replica_at(shelter))
-    for id, action in was.changes {
-      [first, second] = action.subjects() else continue
-      says_apart = was.is_retracted(id) == (action is :same_person(_, _, _))
-      if says_apart and not are_in_one_group(was, first, second) {
-        expect not are_in_one_group(now, first, second)  // Rules 12 and 14.
-      }
-    }
-  })
-}
-
-test "accept leaves to staff just the sets that the model does, for the same reasons" (seed: u32) {
-  check_each_accept(seed, (before, shelter, answers, after) => {
-    var by_hand = copy before
-    expect answers == by_hand.accept_by_hand(shelter, "")
-    expect after.changes_at(shelter) == by_hand.changes_at(shelter)
-  })
-}
-
-test "accept never makes a group of more than five registrations" (seed: u32) {
-  check_each_accept(seed, (before, shelter, _, after) => {
-    earlier = groups.all_groups(before.replica_at(shelter)).map(group => group.members)
-    for group in groups.all_groups(after.replica_at(shelter)) {
-      if not earlier.has(group.members) { expect group.members.size <= 5 }  // Rule 15.
-    }
-  })
 }
