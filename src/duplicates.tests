@@ -1,7 +1,9 @@
 // Checks reviews against a slow model that compares every pair of groups, as the ticket words it.
 import random
 import ./changes { Change, Field }
+import ./details
 import ./evidence
+import ./groups
 import ./likeness { has_digit, should_agree }
 import ./lookup
 import ./samples { correction, denial, registration_with, replica_of, retraction, same_person }

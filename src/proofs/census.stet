@@ -1,19 +1,4 @@
-part of duplicates
-
-// One of the person's values agrees with this one.
-spec fn Column.agrees_with(self, person: Int, value: Size) -> Bool {
-  @values_of.get(person) is some(own)
-    and any each in own { each < @agreements.size and @agreements[each].has(value) }
-}
-
-// Some value of one person's agrees with some value of the other's.
-spec fn Column.agrees(self, one: Int, another: Int) -> Bool {
-  @values_of.get(another) is some(theirs) and any value in theirs { @agrees_with(one, value) }
-}
-
-spec fn Column.holds_any(self, person: Int, values: Set<Size>) -> Bool {
-  @values_of.get(person) is some(own) and any value in own { values.has(value) }
-}
+part of census
 
 // These two people are in order, and agree in every detail.
 spec fn Census.are_alike(self, one: Int, another: Int) -> Bool {
@@ -21,7 +6,7 @@ spec fn Census.are_alike(self, one: Int, another: Int) -> Bool {
 }
 
 // The same, of the people who go by these registrations.
-spec fn Census.fully_agree(self, first: Id, second: Id) -> Bool {
+pub spec fn Census.fully_agree(self, first: Id, second: Id) -> Bool {
   any one in 0..@people.size {
     any another in 0..@people.size {
       @are_alike(one, another)
