@@ -9,16 +9,32 @@ import ./replica { Replica }
 
 part proofs/census
 
+type PerDetail<T> { name: T, born: T, phone: T }
+
+fn PerDetail.new<T>(make: fn(Detail) -> T) -> PerDetail<T> {
+  PerDetail { name: make(:name), born: make(:born), phone: make(:phone) }
+}
+
+fn PerDetail.of(self, detail: Detail) -> read T {
+  match detail {
+    :name => @name
+    :born => @born
+    :phone => @phone
+  }
+}
+
 // Each person's registrations that have arrived, and a column for each detail.
-pub type Census { people: List<List<Id>>, columns: List<Column> }
-  claim @columns.size == Detail.all.size
-  claim every column in @columns { column.values_of.size == @people.size }
+pub type Census { people: List<List<Id>>, columns: PerDetail<Column> }
+  claim every detail: Detail { @columns.of(detail).values_of.size == @people.size }
+
+// A Suggestion whose people still go by their positions, which are quicker to sort than ids.
+type Pair { first: Size, second: Size, agreeing: List<Detail> }
 
 pub fn Census.of(replica: Replica) -> Census {
   people = groups.all_groups(replica)
     .map(group => group.members.filter(member => replica.has_registration(member)))
     .sorted()
-  columns = Detail.all.map(detail => Column.of(replica, people, detail))
+  columns = PerDetail.new(detail => Column.of(replica, people, detail))
   Census { people, columns }
 }
 
@@ -44,14 +60,13 @@ pub fn Census.lookalikes(self, scope: Scope) -> List<Suggestion> {
     pairs.append(@pairs_of(one, scope))
   }
 
-  pairs.sort_by(pair => (-pair.2.size, pair.0, pair.1))
-  pairs.map(((one, another, agreeing)) => {
-    Suggestion { first: @people[one][0], second: @people[another][0], agreeing }
+  pairs.sort_by(pair => (-pair.agreeing.size, pair.first, pair.second))
+  pairs.map(pair => Suggestion {
+    first: @people[pair.first][0],
+    second: @people[pair.second][0],
+    agreeing: pair.agreeing,
   })
 }
-
-// Two people, in order, and the details that agree.
-type Pair = (Size, Size, List<Detail>)
 
 // The likely pairs that are judged from this person's side.
 fn Census.pairs_of(self, one: Size, scope: Scope) -> List<Pair> {
@@ -60,8 +75,8 @@ fn Census.pairs_of(self, one: Size, scope: Scope) -> List<Pair> {
     if @are_alike(one, another) { has_surest(result, one, another) }
   }
 
-  wanted = @columns.map(column => column.values_agreeing_with(one))
-  others = candidates(@columns, wanted, @is_undated(one), scope)
+  wanted = PerDetail.new(detail => @columns.of(detail).values_agreeing_with(one))
+  others = @candidates(wanted, @is_undated(one), scope)
   prove every another in 0..@people.size {
     if @are_alike(one, another) { others.has(another) }
   }
@@ -73,47 +88,54 @@ fn Census.pairs_of(self, one: Size, scope: Scope) -> List<Pair> {
       if @are_alike(one, done) and not _rest.has(done) { has_surest(pairs, one, done) }
     }
 
-    // Each pair is judged once. If just one of them has no birth date, it's from that one's side.
-    if (@is_undated(one), another) <= (@is_undated(another), one) { continue }
-    agreeing =
-      Detail.all.filter(detail => @columns[Int(detail)].has_any(another, wanted[Int(detail)]))
+    if not @is_judged_from(one, another) { continue }
+    agreeing = Detail.all.filter(detail => @columns.of(detail).has_any(another, wanted.of(detail)))
     prove (agreeing.size == 3) == is_all_three(agreeing)
     prove is_all_three(agreeing) == @are_alike(one, another)
     if is_likely(agreeing, @is_undated(one) or @is_undated(another), scope) {
-      pairs.push((min(one, another), max(one, another), agreeing))
+      pairs.push(Pair { first: min(one, another), second: max(one, another), agreeing })
     }
   }
 
   pairs
 }
 
-fn Census.is_undated(self, person: Size) -> Bool {
-  @columns[Int(Detail.born)].values_of[person].is_empty()
+// Each pair is judged from just one side. If only one of the two has no birth date, it's that
+// one's, since a name alone is then enough, and the other's candidates may not include namesakes.
+fn Census.is_judged_from(self, one: Size, another: Size) -> Bool {
+  if @is_undated(one) == @is_undated(another) { one < another } else { @is_undated(one) }
 }
 
-// Who to compare a person with, given the values of each detail that would agree with theirs.
-fn candidates(columns: [Column], wanted: [Set<Size>], is_undated: Bool, scope: Scope) -> Set<Size> {
-  require columns.size == Detail.all.size, wanted.size == columns.size
+fn Census.is_undated(self, person: Size) -> Bool { @columns.born.values_of[person].is_empty() }
 
+// Who to compare a person with, given the values of each detail that would agree with theirs.
+fn Census.candidates(
+  self,
+  wanted: PerDetail<Set<Size>>,
+  is_undated: Bool,
+  scope: Scope,
+) -> Set<Size> {
   // In either scope, it leaves out nobody who agrees in every detail.
   claim every person: Size {
-    if every at, column in columns { column.holds_any(person, wanted[at]) } { result.has(person) }
+    if every detail: Detail { @columns.of(detail).holds_any(person, wanted.of(detail)) } {
+      result.has(person)
+    }
   }
 
-  rarest_first = List
-    .filled_by(columns.size, at => Size(at))
-    .sorted_by(at => columns[at].holder_count(wanted[at]))
-  searched: List<Size> = match scope {
+  rarest_first = Detail.all.sorted_by(detail => @columns.of(detail).holder_count(wanted.of(detail)))
+  searched: List<Detail> = match scope {
     // Every detail has to agree, so it's enough to search one.
     :surest => copy rarest_first.first_items(1)
     // Without a birth date, only a name will do. With one, two details have to agree, so we can
     // skip whichever the most people share, such as a common name or a shelter's own phone.
-    :every_pair if is_undated => [Size(Int(Detail.name))]
-    :every_pair => copy rarest_first.first_items(columns.size - 1)
+    :every_pair if is_undated => [:name]
+    :every_pair => copy rarest_first.first_items(Detail.all.size - 1)
   }
 
   var found = Set<Size>()
-  for at in searched { columns[at].add_holders(wanted[at], edit found) }
+  for detail in searched {
+    @columns.of(detail).add_holders(wanted.of(detail), edit found)
+  }
 
   found
 }

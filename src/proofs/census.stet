@@ -2,7 +2,8 @@ part of census
 
 // These two people are in order, and agree in every detail.
 spec fn Census.are_alike(self, one: Int, another: Int) -> Bool {
-  0 <= one < another < @people.size and every column in @columns { column.agrees(one, another) }
+  0 <= one < another < @people.size
+    and every detail: Detail { @columns.of(detail).agrees(one, another) }
 }
 
 // The same, of the people who go by these registrations.
@@ -18,9 +19,11 @@ pub spec fn Census.fully_agree(self, first: Id, second: Id) -> Bool {
 
 // It lists all three details only if they do agree, and lists fewer only in the wider scope.
 spec fn Census.is_sound(self, pair: Pair, scope: Scope) -> Bool {
-  if is_all_three(pair.2) { @are_alike(pair.0, pair.1) } else { scope != :surest }
+  if is_all_three(pair.agreeing) { @are_alike(pair.first, pair.second) } else { scope != :surest }
 }
 
 spec fn has_surest(pairs: [Pair], one: Int, another: Int) -> Bool {
-  any pair in pairs { pair.0 == one and pair.1 == another and is_all_three(pair.2) }
+  any pair in pairs {
+    pair.first == one and pair.second == another and is_all_three(pair.agreeing)
+  }
 }
