@@ -42,7 +42,7 @@ pub fn Column.of(replica: Replica, people: [List<Id>], detail: Detail) -> Column
 
     shown = records.flat_map(record => details.values(replica, record, detail.field))
     var values = List<Size>()
-    for form in Set.of(shown.filter_map(value => likeness.plain_form(detail, value))) {
+    for form in Set.of(shown.filter_map(value => likeness.compared_form(detail, value))) {
       invariant every value in values { value < holders.size and holders[value].has(person) }
 
       number = copy numbers.get_or_insert(form, holders.size)

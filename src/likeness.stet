@@ -1,7 +1,7 @@
 // Whether two values of a detail agree, so that they could well describe one person.
 import unicode
 import ./changes { Field }
-import ./matching
+import ./plain_text
 
 // The details that a review compares, in the order that it lists them.
 pub table Detail | field: Field {
@@ -16,14 +16,14 @@ const longest_stem = 32  // This changes no answer. It keeps a huge word from fi
 
 // The form in which a value is compared, or none if it counts as missing. A name's words are
 // sorted, and a date's parts have a space between them.
-pub fn plain_form(detail: Detail, value: Str) -> Text? {
+pub fn compared_form(detail: Detail, value: Str) -> Text? {
   match detail {
     :name => {
-      words = unicode.words(matching.plain_value(:name, value)).sorted().join(" ")
+      words = unicode.words(plain_text.without_punctuation(value)).sorted().join(" ")
       if words.is_empty() { none } else { words }
     }
     :born => if_any_digit(spaced_parts(value))
-    :phone => if_any_digit(matching.plain_value(:phone, value))
+    :phone => if_any_digit(plain_text.without_punctuation_or_spaces(value))
   }
 }
 
@@ -41,14 +41,15 @@ fn spaced_parts(date: Str) -> Text {
     was_digit = is_digit
   }
 
-  matching.plain_words(spaced)
+  unicode.words(plain_text.with_punctuation_as_spaces(spaced)).join(" ")
 }
 
 fn is_year(part: Str) -> Bool {
   part.char_count() == digits_in_year and part.chars.all(char => unicode.is_digit(char))
 }
 
-// For each of these distinct plain forms, the positions of those that it agrees with, itself too.
+// For each of these distinct compared forms, the positions of those that it agrees with, itself
+// too.
 pub fn agreements(detail: Detail, forms: [Text]) -> List<List<Size>> {
   pairs: List<(Size, Size)> = match detail {
     :name => agreeing_names(forms.map(form => unicode.words(form)))

@@ -1,7 +1,8 @@
 import random
 
 fn agree(detail: Detail, one: Str, another: Str) -> Bool {
-  (some(a), some(b)) = (plain_form(detail, one), plain_form(detail, another)) else return false
+  (some(a), some(b)) =
+    (compared_form(detail, one), compared_form(detail, another)) else return false
   a == b or agreements(detail, [a, b])[0].has(1)
 }
 
@@ -121,9 +122,9 @@ test "values agree exactly when the model says so" (seed: u32, detail: Detail) {
     List.filled_by(rng.between(0, 4), _ => words[rng.below(words.size)][..]).join(" ")
   })
 
-  forms = Set.of(values.filter_map(value => plain_form(detail, value))).keys()
+  forms = Set.of(values.filter_map(value => compared_form(detail, value))).keys()
   found = agreements(detail, forms)
-  positions = values.map(value => forms.find(try plain_form(detail, value)))
+  positions = values.map(value => forms.find(try compared_form(detail, value)))
   for i, one in values {
     for j, another in values {
       does_agree = positions[i] is some(a) and positions[j] is some(b) and found[a].has(b)
