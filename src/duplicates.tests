@@ -5,8 +5,8 @@ import ./details
 import ./evidence
 import ./groups
 import ./likeness { has_digit, should_agree }
-import ./lookup
 import ./samples { correction, denial, registration_with, replica_of, retraction, same_person }
+import ./wording
 
 const names: List<Text> = [
   "", "ana", "anna", "ana silva", "silva anna", "ana maria silva", "maria silva", "bao tran",
@@ -101,7 +101,7 @@ test "shelters that hold the same changes give the same review" (seed: u32) {
   changes = some_changes(edit rng)
   var arrivals = changes + changes
   rng.shuffle(edit arrivals)
-  expect lookup.review(replica_of(arrivals)) == lookup.review(replica_of(changes))
+  expect wording.review(replica_of(arrivals)) == wording.review(replica_of(changes))
 }
 
 test "claiming a suggested pair never starts a dispute" (seed: u32) {

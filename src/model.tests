@@ -7,13 +7,13 @@ import ./disk { Percent }
 import ./evidence
 import ./groups
 import ./journal { PowerCut }
-import ./lookup
 import ./network { Conditions, Delays }
 import ./node { Refusal, Request }
 import ./replica { Replica }
 import ./shelter { ShelterIsDown }
 import ./simulation { Simulation }
 import ./verdicts { Verdict }
+import ./wording
 
 const names: List<ShelterName> = ["a", "b", "c", "d"]
 const fields: List<Field> = [:name, :phone]
@@ -268,10 +268,10 @@ fn World.check(edit self) {
 
 // All that staff can be shown.
 fn lookups(replica: Replica) -> List<Text> {
-  lookup.list_groups(replica)
-    + lookup.review(replica)
-    + lookup.find(replica, "ana")
-    + replica.changes.keys().sorted().flat_map(id => lookup.find(replica, "{id}"))
+  wording.list_groups(replica)
+    + wording.review(replica)
+    + wording.find(replica, "ana")
+    + replica.changes.keys().sorted().flat_map(id => wording.find(replica, "{id}"))
 }
 
 test "every rule holds through a long run of faults" (seed: u32, repeat: Percent, longest: u8) {

@@ -4,12 +4,12 @@ import ./changes { Action, Id, ShelterName }
 import ./duplicates
 import ./groups
 import ./journal { PowerCut }
-import ./lookup
 import ./node { Refusal, Request }
 import ./replica { Replica }
 import ./script { Command, Mistake, StaffCommand }
 import ./shelter { ShelterIsDown }
 import ./simulation { Simulation }
+import ./wording
 
 pub data NotSettled { ticks: Int }
 
@@ -66,9 +66,9 @@ fn shelters_named(command: Command) -> List<ShelterName> {
 fn answer_staff(edit simulation: Simulation, name: Str, asked: StaffCommand) -> List<Text> {
   {
     match asked {
-      :find(query) => lookup.find(replica_at(simulation, name), query)
-      :groups => lookup.list_groups(replica_at(simulation, name))
-      :review => lookup.review(replica_at(simulation, name))
+      :find(query) => wording.find(replica_at(simulation, name), query)
+      :groups => wording.list_groups(replica_at(simulation, name))
+      :review => wording.review(replica_at(simulation, name))
       :submit(request) => [answer_request(edit simulation, name, request)]
       :accept(reason) => accept(edit simulation, name, reason)
     }

@@ -5,8 +5,8 @@ import ./details
 import ./duplicates { Suggestion }
 import ./evidence { Claim, Denial, Dispute }
 import ./groups { Group }
-import ./matching { Query }
 import ./replica { Replica }
+import ./search
 import ./verdicts { Verdict }
 
 // One line for each group.
@@ -20,24 +20,12 @@ pub fn list_groups(replica: Replica) -> List<Text> {
 }
 
 // The whole story of each group that matches a registration's id, or a search of one detail.
-pub fn find(replica: Replica, query: Str) -> List<Text> {
-  (field, wanted) = read_query(query)
-  records = if Id.parse(query) is some(id) and replica.knows_of_registration(id) {
-    List.filled(1, id)
-  } else {
-    details.search(replica, Query.new(field, wanted))
+pub fn find(replica: Replica, typed: Str) -> List<Text> {
+  match search.find(replica, typed) {
+    :found(found) => found.flat_map(group => describe_group(replica, group))
+    :nobody => ["nobody matches {quoted(typed)}"]
+    :mistyped => ["refused: search one detail, as in find phone=555-0199"]
   }
-
-  if records.is_empty() {
-    // A value may have an = in it, so that's only taken for a mistake once nobody has been found.
-    if wanted.has('=') {
-      return ["refused: search one detail, as in find phone=555-0199"]
-    }
-
-    return ["nobody matches {quoted(query)}"]
-  }
-
-  groups.groups_of(replica, records).flat_map(group => describe_group(replica, group))
 }
 
 // What staff should look into: the denials that are disputed, and then the likely duplicates.
@@ -45,16 +33,6 @@ pub fn review(replica: Replica) -> List<Text> {
   lines = evidence.disputes(replica).map(dispute => describe_dispute(dispute))
     + duplicates.likely(replica).map(pair => describe_suggestion(replica, pair))
   if lines.is_empty() { ["nothing to review"] } else { lines }
-}
-
-// The detail to search, and what to look for. It's a name, unless it begins with a detail, as in
-// phone=555.
-fn read_query(query: Str) -> (Field, Str) {
-  if query.cut('=') is (name, some(rest)) and Field.from_name(name) is some(field) {
-    return (field, rest)
-  }
-
-  (:name, query)
 }
 
 fn describe_group(replica: Replica, group: Group) -> List<Text> {
