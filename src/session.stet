@@ -1,8 +1,7 @@
-// Carries out a script's commands on a simulation, and words the answers.
-import ./acceptance { Doubt }
-import ./changes { Action, Id, ShelterName }
+// Carries out a script's commands on a simulation. src/wording.stet words the answers.
+import ./acceptance
+import ./changes { ShelterName }
 import ./duplicates
-import ./groups
 import ./journal { PowerCut }
 import ./node { Refusal, Request }
 import ./replica { Replica }
@@ -49,7 +48,7 @@ fn run(edit simulation: Simulation, command: Command) -> List<Text> {
     }
     :wait(ticks) => simulation.wait(ticks)
     :settle(ticks) => if not simulation.settle(ticks) { fail NotSettled { ticks } }
-    :status => return status(simulation)
+    :status => return wording.status(simulation)
   }
 
   []
@@ -73,13 +72,13 @@ fn answer_staff(edit simulation: Simulation, name: Str, asked: StaffCommand) -> 
       :accept(reason) => accept(edit simulation, name, reason)
     }
   } catch ShelterIsDown(_) {
-    ["no answer: the shelter is down"]
+    [wording.shelter_is_down]
   }
 }
 
 fn answer_request(edit simulation: Simulation, name: Str, request: Request) -> Text {
   // It only confirms a change once it has been given its id, and so the change is on the disk.
-  claim before describe_change(_, described, id) {
+  claim before wording.confirmation(_, described, id) {
     any Simulation.submit(_, shelter, asked) returned saved {
       shelter == name and asked == described and saved == id
     }
@@ -87,11 +86,11 @@ fn answer_request(edit simulation: Simulation, name: Str, request: Request) -> T
 
   {
     id = simulation.submit(name, request)
-    describe_change(replica_at(simulation, name), request, id)
+    wording.confirmation(replica_at(simulation, name), request, id)
   } catch failure {
     match failure {
-      Refusal(refusal) => "refused: {describe_refusal(refusal)}"
-      PowerCut(_) => "crashed while saving, so the change may or may not have been kept"
+      Refusal(refusal) => wording.refused(refusal)
+      PowerCut(_) => wording.crashed_while_saving
       ShelterIsDown(down) => fail down
     }
   }
@@ -131,7 +130,7 @@ fn accept(edit simulation: Simulation, name: Str, reason: Str) -> List<Text> {
   }
 
   pairs = duplicates.likely(replica_at(simulation, name), :surest)
-  if pairs.is_empty() { return ["nothing to accept"] }
+  if pairs.is_empty() { return [wording.nothing_to_accept] }
 
   steps = acceptance.plan(replica_at(simulation, name), pairs)
   var lines = List<Text>()
@@ -139,8 +138,7 @@ fn accept(edit simulation: Simulation, name: Str, reason: Str) -> List<Text> {
     lines.push(match step {
       :join(first, second) =>
         answer_request(edit simulation, name, :same_person(first, second, reason))
-      :leave(ids, doubt) =>
-        "left to staff: {ids.map(id => "{id}").join(", ")} ({describe_doubt(doubt)})"
+      :leave(ids, doubt) => wording.left_to_staff(ids, doubt)
     })
 
     if simulation.node(name) is none { break }  // It crashed in that save.
@@ -151,73 +149,4 @@ fn accept(edit simulation: Simulation, name: Str, reason: Str) -> List<Text> {
 
 fn replica_at(simulation: Simulation, name: Str) -> read Replica {
   (simulation.node(name) else fail ShelterIsDown {}).replica
-}
-
-fn describe_change(replica: Replica, request: Request, id: Id) -> Text {
-  match request {
-    :register(_) => "registered {id}"
-    :same_person(first, second, _) => "claim {id} says {first} = {second}"
-    :different_people(first, second, _) => denial_says(id, first, second)
-    :correct(record, field, _) => "{id} corrects the {field.name} of {record}"
-    :retract(verdict_id) => {
-      // Retracting a denial changes no group, so there's no more to say.
-      :same_person(first, second, _) =
-        replica.changes[verdict_id] else return "{id} retracts {verdict_id}"
-      is_whole = groups.group_of(replica, first).members.has(second)
-      outcome = if is_whole {
-        "are still linked by other claims"
-      } else {
-        "are now in separate groups"
-      }
-
-      "{id} retracts {verdict_id}; {first} and {second} {outcome}"
-    }
-  }
-}
-
-fn denial_says(id: Id, first: Id, second: Id) -> Text { "denial {id} says {first} != {second}" }
-
-fn describe_refusal(refusal: Refusal) -> Text {
-  match refusal {
-    :no_details => "a registration needs at least one detail"
-    :unknown_registration(id) => "this shelter has no registration {id}"
-    :same_registration => "a claim needs two different registrations"
-    :repeated_verdict(id) => "this shelter already claims that, in {id}"
-    :kept_apart(denial) => denial_says(denial.id, denial.first, denial.second)
-    :unknown_verdict(id) => "this shelter has no claim {id}"
-    :already_retracted(id) => "{id} is already retracted"
-  }
-}
-
-fn describe_doubt(doubt: Doubt) -> Text {
-  match doubt {
-    :denial(id) => "denial {id}"
-    :retracted_claim(id) => "retracted claim {id}"
-    :too_many(count) => count.with_noun("registration", "registrations")
-  }
-}
-
-fn status(simulation: Simulation) -> List<Text> {
-  traffic = simulation.network.traffic
-  var lines: List<Text> = [
-    "tick {simulation.network.now}: {traffic.sent} sent, {traffic.repeated} repeated, "
-      + "{traffic.lost} lost, {traffic.arrived} arrived, "
-      + simulation.crash_count.with_noun("crash", "crashes"),
-  ]
-  var views = Set<List<List<Id>>>()
-  for name in simulation.names() {
-    node = simulation.node(name) else {
-      lines.push("{name}: down")
-      continue
-    }
-
-    view = groups.all_groups(node.replica).map(group => group.members)
-    change_count = node.replica.changes.size.with_noun("change", "changes")
-    lines.push("{name}: {change_count}, {view.size.with_noun("group", "groups")}")
-    views.add(view)
-  }
-
-  if views.size == 1 { lines.push("the running shelters show the same groups") }
-  if views.size > 1 { lines.push("the running shelters show different groups") }
-  lines
 }

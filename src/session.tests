@@ -1,5 +1,7 @@
 // Tests accept on random work. The rules' numbers are those in NOTES.md.
 import random
+import ./changes { Id }
+import ./groups
 
 const shelters: List<Text> = ["a", "b"]
 

@@ -1,13 +1,94 @@
-// What staff see. It depends only on the changes that a shelter holds, and not on their order.
+// Words every answer to a command. What a shelter shows depends only on the changes that it holds,
+// and not on their order.
 import printf
+import ./acceptance { Doubt }
 import ./changes { Field, Id }
 import ./details
 import ./duplicates { Suggestion }
 import ./evidence { Claim, Denial, Dispute }
 import ./groups { Group }
+import ./node { Refusal, Request }
 import ./replica { Replica }
 import ./search
+import ./simulation { Simulation }
 import ./verdicts { Verdict }
+
+pub const shelter_is_down = "no answer: the shelter is down"
+pub const crashed_while_saving = "crashed while saving, so the change may or may not have been kept"
+pub const nothing_to_accept = "nothing to accept"
+
+// The replica already holds the change that was made, which has this id.
+pub fn confirmation(replica: Replica, request: Request, id: Id) -> Text {
+  match request {
+    :register(_) => "registered {id}"
+    :same_person(first, second, _) => "claim {id} says {first} = {second}"
+    :different_people(first, second, _) => denial_says(id, first, second)
+    :correct(record, field, _) => "{id} corrects the {field.name} of {record}"
+    :retract(verdict_id) => "{id} retracts {verdict_id}{effect_of_retracting(replica, verdict_id)}"
+  }
+}
+
+fn effect_of_retracting(replica: Replica, verdict_id: Id) -> Text {
+  // Retracting a denial changes no group, so there's no more to say.
+  :same_person(first, second, _) = replica.changes[verdict_id] else return ""
+  if groups.group_of(replica, first).members.has(second) {
+    "; {first} and {second} are still linked by other claims"
+  } else {
+    "; {first} and {second} are now in separate groups"
+  }
+}
+
+fn denial_says(id: Id, first: Id, second: Id) -> Text { "denial {id} says {first} != {second}" }
+
+// Staff are told of a "claim" even where the verdict is a denial.
+pub fn refused(refusal: Refusal) -> Text {
+  why = match refusal {
+    :no_details => "a registration needs at least one detail"
+    :unknown_registration(id) => "this shelter has no registration {id}"
+    :same_registration => "a claim needs two different registrations"
+    :repeated_verdict(id) => "this shelter already claims that, in {id}"
+    :kept_apart(denial) => denial_says(denial.id, denial.first, denial.second)
+    :unknown_verdict(id) => "this shelter has no claim {id}"
+    :already_retracted(id) => "{id} is already retracted"
+  }
+
+  "refused: {why}"
+}
+
+pub fn left_to_staff(ids: [Id], doubt: Doubt) -> Text {
+  why = match doubt {
+    :denial(id) => "denial {id}"
+    :retracted_claim(id) => "retracted claim {id}"
+    :too_many(count) => count_registrations(count)
+  }
+
+  "left to staff: {join_ids(ids, ", ")} ({why})"
+}
+
+pub fn status(simulation: Simulation) -> List<Text> {
+  traffic = simulation.network.traffic
+  var lines: List<Text> = [
+    "tick {simulation.network.now}: {traffic.sent} sent, {traffic.repeated} repeated, "
+      + "{traffic.lost} lost, {traffic.arrived} arrived, "
+      + simulation.crash_count.with_noun("crash", "crashes"),
+  ]
+  var views = Set<List<List<Id>>>()
+  for name in simulation.names() {
+    node = simulation.node(name) else {
+      lines.push("{name}: down")
+      continue
+    }
+
+    view = groups.all_groups(node.replica).map(group => group.members)
+    change_count = node.replica.changes.size.with_noun("change", "changes")
+    lines.push("{name}: {change_count}, {view.size.with_noun("group", "groups")}")
+    views.add(view)
+  }
+
+  if views.size == 1 { lines.push("the running shelters show the same groups") }
+  if views.size > 1 { lines.push("the running shelters show different groups") }
+  lines
+}
 
 // One line for each group.
 pub fn list_groups(replica: Replica) -> List<Text> {
@@ -36,9 +117,7 @@ pub fn review(replica: Replica) -> List<Text> {
 }
 
 fn describe_group(replica: Replica, group: Group) -> List<Text> {
-  var lines: List<Text> = [
-    "group {group.name()}, {group.members.size.with_noun("registration", "registrations")}",
-  ]
+  var lines: List<Text> = ["group {group.name()}, {count_registrations(group.members.size)}"]
   for member in group.members { lines.push("  {member}: {describe_record(replica, member)}") }
 
   claims = evidence.claims_about(replica, group)
@@ -110,13 +189,15 @@ fn describe_suggestion(replica: Replica, pair: Suggestion) -> Text {
   "maybe {pair.first} {first} = {pair.second} {second} ({agreeing})"
 }
 
-fn describe_chain(chain: [Id]) -> Text {
-  "disputed: linked by {chain.map(id => "{id}").join(", ")}"
-}
+fn describe_chain(chain: [Id]) -> Text { "disputed: linked by {join_ids(chain, ", ")}" }
 
 fn describe_retractions(retractions: [Id]) -> Text {
-  "retracted by {retractions.map(id => "{id}").join(" and ")}"
+  "retracted by {join_ids(retractions, " and ")}"
 }
+
+fn join_ids(ids: [Id], separator: Str) -> Text { ids.map(id => "{id}").join(separator) }
+
+fn count_registrations(count: Size) -> Text { count.with_noun("registration", "registrations") }
 
 // Escapes the text as in a script, so that no part of it can pass for the rest of an answer.
 fn quoted(text: Str) -> Text {
