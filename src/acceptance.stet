@@ -8,6 +8,8 @@ import ./replica { Replica, was_retracted }
 
 part proofs/acceptance
 
+// The claims here and in proofs/acceptance say 5 and not this name, on purpose. Five is a rule in
+// NOTES.md, so changing just this constant has to fail the proofs.
 const largest_group = 5
 
 // Why a set is left to staff.

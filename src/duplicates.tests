@@ -1,4 +1,4 @@
-// Checks reviews against a slow model that compares every pair of groups, as the ticket words it.
+// Checks reviews against a slow model that compares every pair of groups, as README.md words it.
 import random
 import ./changes { Change, Field }
 import ./details

@@ -47,7 +47,7 @@ test "a misspelling is found anywhere in a word that's longer than its stems" {
   expect not agree(:name, "Li {word}", "Li {before}zz{after}")
 }
 
-// A slow model of the rules, from the ticket's words. It's for values that are already plain.
+// A slow model of the rules, from README.md's words. It's for values that are already plain.
 pub fn should_agree(detail: Detail, one: Str, another: Str) -> Bool {
   (a, b) = (one.words().list(), another.words().list())
   match detail {

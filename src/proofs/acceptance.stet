@@ -22,7 +22,8 @@ spec fn is_whole(changes: Map<Id, Action>, pairs: [Suggestion], members: Set<Id>
     and every pair in pairs { members.has(pair.first) == members.has(pair.second) }
 }
 
-// It would do no harm to make one group of them.
+// It would do no harm to make one group of them. The comment on largest_group says why this has
+// a 5.
 spec fn is_harmless(changes: Map<Id, Action>, members: Set<Id>) -> Bool {
   members.size <= 5 and every id: Id {
     if is_between(changes, id, members) {

@@ -63,10 +63,6 @@ proof fn records_are_not_empty(changes: [Change]) { claim changes.size <= record
 
 // The rest are for src/shelter.stet, which adds to a journal and starts from one.
 
-pub proof fn records_join(earlier: [Change], later: [Change]) {
-  claim records_of(earlier + later) == records_of(earlier) + records_of(later)
-}
-
 pub proof fn whole_records_hold(changes: [Change]) {
   claim holds(records_of(changes), changes) == changes.all(fits_a_record)
 }
