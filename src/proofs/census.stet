@@ -1,9 +1,12 @@
 part of census
 
-// These two people are in order, and agree in every detail.
+// These two people are in order, and agree in every detail. It names each column itself, so that a
+// slip in PerDetail.of would fail the proofs.
 spec fn Census.are_alike(self, one: Int, another: Int) -> Bool {
   0 <= one < another < @people.size
-    and every detail: Detail { @columns.of(detail).agrees(one, another) }
+    and @columns.name.agrees(one, another)
+    and @columns.born.agrees(one, another)
+    and @columns.phone.agrees(one, another)
 }
 
 // The same, of the people who go by these registrations.
