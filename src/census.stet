@@ -76,7 +76,8 @@ fn Census.pairs_of(self, one: Size, scope: Scope) -> List<Pair> {
   }
 
   wanted = PerDetail.new(detail => @columns.of(detail).values_agreeing_with(one))
-  others = @candidates(wanted, @is_undated(one), scope)
+  is_undated = @is_undated(one)
+  others = @candidates(wanted, is_undated, scope)
   prove every another in 0..@people.size {
     if @are_alike(one, another) { others.has(another) }
   }
@@ -88,22 +89,22 @@ fn Census.pairs_of(self, one: Size, scope: Scope) -> List<Pair> {
       if @are_alike(one, done) and not _rest.has(done) { has_surest(pairs, one, done) }
     }
 
-    if not @is_judged_from(one, another) { continue }
-    agreeing = Detail.all.filter(detail => @columns.of(detail).has_any(another, wanted.of(detail)))
+    // Each pair is judged from just one side. If only one of the two has no birth date, it's that
+    // one's, since a name alone is then enough, and the other's candidates may have no namesakes.
+    is_other_undated = @is_undated(another)
+    is_judged_here = if is_undated == is_other_undated { one < another } else { is_undated }
+    if not is_judged_here { continue }
+
+    agrees = PerDetail.new(detail => @columns.of(detail).has_any(another, wanted.of(detail)))
+    agreeing = Detail.all.filter(detail => agrees.of(detail))
     prove (agreeing.size == 3) == is_all_three(agreeing)
     prove is_all_three(agreeing) == @are_alike(one, another)
-    if is_likely(agreeing, @is_undated(one) or @is_undated(another), scope) {
+    if is_likely(agreeing, is_undated or is_other_undated, scope) {
       pairs.push(Pair { first: min(one, another), second: max(one, another), agreeing })
     }
   }
 
   pairs
-}
-
-// Each pair is judged from just one side. If only one of the two has no birth date, it's that
-// one's, since a name alone is then enough, and the other's candidates may not include namesakes.
-fn Census.is_judged_from(self, one: Size, another: Size) -> Bool {
-  if @is_undated(one) == @is_undated(another) { one < another } else { @is_undated(one) }
 }
 
 fn Census.is_undated(self, person: Size) -> Bool { @columns.born.values_of[person].is_empty() }
