@@ -4,6 +4,7 @@ import server/scenarios { CommandResult, run_command, start_command }
 
 const flood: [u8] = embed "../examples/flood.txt"
 const flood_output: [u8] = embed "../examples/flood.out"
+const readme: [u8] = embed "../README.md"
 
 fn with_tool(scene: fn()) {
   scenarios.run(main, autostart: false, files: [("flood.txt", flood.utf8_lossy())], scene)
@@ -33,6 +34,19 @@ pub fn expect_transcript(transcript: Str) {
 test "the example prints what's kept beside it" with scenarios {
   with_tool(() => {
     expect run_command("run flood.txt") == CommandResult { stdout: flood_output.utf8_lossy() }
+  })
+}
+
+// The text that follows the first opening, up to the next closing.
+fn between(text: Str, opening: Str, closing: Str) -> Str {
+  (text.cut_text(opening).1 else panic("{opening} is missing")).cut_text(closing).0
+}
+
+test "the script in README.md prints what's shown there" with scenarios {
+  page = readme.utf8_lossy()
+  (input, stdout) = (between(page, "run <<'END'\n", "END\n"), between(page, "```text\n", "```"))
+  with_tool(() => {
+    expect run_command("run", input: input) == CommandResult { stdout }
   })
 }
 
