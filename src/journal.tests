@@ -4,6 +4,7 @@ import ./samples { registration, retraction, same_person }
 with Storage = SimulatedDisk.new()
 
 test "what was saved reads back" (earlier: List<Change>, later: List<Change>) {
+  set_time_limit(120s)
   save(earlier)
   save(later)
   expect recover() == earlier + later

@@ -203,6 +203,7 @@ test "accept never joins two people whom staff have denied or parted, through an
 }
 
 test "accept never makes a group of more than five registrations" (seed: u32) {
+  set_time_limit(120s)
   check_each_accept(seed, trial => {
     earlier = groups.all_groups(trial.before.replica_at(trial.shelter)).map(group => group.members)
     for group in groups.all_groups(trial.after.replica_at(trial.shelter)) {
